@@ -1,0 +1,114 @@
+// The orders that the desk has promised, and the text that they're drawn in.
+import ./grid { Cell }
+import ./minutes { Hours, Minute, hour }
+
+pub data Order {
+  letter: u8,
+  name: Text,
+  value: u32,  // of each of its cells
+  due: Minute,
+}
+
+// `owners` gives each ordered cell's position in `orders`.
+pub data Book { columns: Size, rows: Size, orders: List<Order>, owners: Map<Cell, Size> }
+
+pub fn Book.order_at(self, cell: Cell) -> read Order? { @orders[try @owners.get(cell)] }
+
+pub fn Book.cells_of(self, order: Size) -> List<Cell> {
+  @owners.filter_map((cell, owner) => if owner == order { cell } else { none })
+}
+
+pub table Problem | message: Str {
+  bad_order       | "expected `order LETTER VALUE DUE NAME`, or `map`"
+  bad_letter      | "an order's letter has to be one of a to z"
+  letter_in_use   | "another order has this letter"
+  bad_value       | "a cell's value has to be a whole number from 1 to 4294967295"
+  bad_due         | "the due time has to be a whole number of hours from 0 to 8760"
+  no_map          | "expected `map`, and then its rows"
+  uneven_row      | "this row isn't as long as the first"
+  unknown_mark    | "each cell has to be a dot or an order's letter"
+  not_on_map      | "this order has no cells on the map"
+}
+
+pub data Invalid { line: Int, problem: Problem }
+
+data Line { number: Int, text: Str }
+
+fn parse_order(line: Str) -> Order {
+  words = line.words().list()
+  ["order", letter, value, due, _, ..] = words else fail Problem.bad_order
+  if letter.size != 1 or letter[0] is not 'a'..='z' { fail Problem.bad_letter }
+  cell_value = parse_value(value) else fail Problem.bad_value
+  hours = parse_hours(due) else fail Problem.bad_due
+  Order { letter: letter[0], name: words[4..].join(" "), value: cell_value, due: hours * hour }
+}
+
+fn parse_value(word: Str) -> u32? {
+  number = try word.to_int()
+  if number == 0 { none } else { u32.of(number) }
+}
+
+fn parse_hours(word: Str) -> Hours? { Hours.of(try word.to_int()) }
+
+fn parse_orders(lines: [Line]) -> List<Order> {
+  var orders = List<Order>()
+  for line in lines {
+    order = parse_order(line.text) catch problem { fail Invalid { line: line.number, problem } }
+    if orders.any(other => other.letter == order.letter) {
+      fail Invalid { line: line.number, problem: :letter_in_use }
+    }
+
+    orders.push(order)
+  }
+
+  orders
+}
+
+fn parse_map(lines: [Line], orders: [Order]) -> Map<Cell, Size> {
+  var owners = Map<Cell, Size>()
+  for row, line in lines {
+    for column, mark in line.text.bytes {
+      if mark == '.' { continue }
+      owner = orders.find_where(order => order.letter == mark)
+        else fail Invalid { line: line.number, problem: :unknown_mark }
+      owners[Cell { column, row }] = owner
+    }
+
+    if line.text.size != lines[0].text.size {
+      fail Invalid { line: line.number, problem: :uneven_row }
+    }
+  }
+
+  owners
+}
+
+// Leaves out blank lines and comments.
+fn meaningful_lines(text: Str) -> List<Line> {
+  var lines = List<Line>()
+  for index, line in text.lines() {
+    trimmed = line.trim()
+    if trimmed.is_empty() or trimmed.starts_with("#") { continue }
+    lines.push(Line { number: index + 1, text: trimmed })
+  }
+
+  lines
+}
+
+pub fn parse(text: Str) -> Book {
+  lines = meaningful_lines(text)
+  heading = lines.find_where(line => line.text == "map") else lines.size
+  orders = parse_orders(lines[..heading])
+  if heading + 1 >= lines.size {
+    fail Invalid { line: lines.last()?.number else 1, problem: :no_map }
+  }
+
+  rows = lines[heading + 1..]
+  owners = parse_map(rows, orders)
+  for index, line in lines[..heading] {
+    if not owners.any((_, owner) => owner == index) {
+      fail Invalid { line: line.number, problem: :not_on_map }
+    }
+  }
+
+  Book { columns: rows[0].text.size, rows: rows.size, orders, owners }
+}

@@ -1,0 +1,44 @@
+const two_farms = """
+  # A comment.
+  order a 3 48 Alder  Vale
+  order b 1 2 Barley
+
+  map
+  aa.
+  .ab
+  """
+
+test "orders and their cells are read from a drawing" {
+  book = parse(two_farms)
+  expect book.columns == 3 and book.rows == 2
+  expect book.orders[0] == Order { letter: 'a', name: "Alder Vale", value: 3, due: 2880 }
+  expect book.cells_of(0).size == 3 and book.cells_of(1) == [Cell { column: 2, row: 1 }]
+  expect book.order_at(Cell { column: 2, row: 1 })?.value == 1
+  expect book.order_at(Cell { column: 2, row: 0 }) is none
+}
+
+test "each mistake is reported with its line" {
+  expect parse("") fails Invalid { line: 1, problem: :no_map }
+  expect parse("order a 1 1 A\nmap\n") fails Invalid { line: 2, problem: :no_map }
+  expect parse("\norder a 1 1\nmap\na") fails Invalid { line: 2, problem: :bad_order }
+  expect parse("order {each("A", "aa", ".")} 1 1 A") fails Invalid { problem: :bad_letter, .. }
+  expect parse("order a {each("0", "-1", "x", "4294967296")} 1 A") fails Invalid {
+    problem: :bad_value,
+    ..,
+  }
+
+  expect parse("order a 1 {each("-1", "1.5", "8761")} A") fails Invalid { problem: :bad_due, .. }
+  expect parse("order a 1 1 A\norder a 1 1 B") fails Invalid { line: 2, problem: :letter_in_use }
+  expect parse("order a 1 1 A\nmap\naa\na") fails Invalid { line: 4, problem: :uneven_row }
+  expect parse("order a 1 1 A\nmap\nab") fails Invalid { line: 3, problem: :unknown_mark }
+  expect parse("order a 1 1 A\nmap\n..") fails Invalid { line: 1, problem: :not_on_map }
+}
+
+test "a damaged drawing is refused, or gives cells that are on its map" (position: u16, mark: u8) {
+  var damaged = copy two_farms.bytes
+  damaged[Int(position) % damaged.size] = mark
+  book = parse(damaged.utf8_lossy()) catch _ { return }
+  expect book.owners.all((cell, owner) => {
+    cell.column < book.columns and cell.row < book.rows and owner < book.orders.size
+  })
+}
