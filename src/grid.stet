@@ -23,6 +23,9 @@ pub Strip is Shown {
   fn text(self) -> Text { "columns {@west}-{@east - 1}, rows {@north}-{@south - 1}" }
 }
 
+// A strip as it was pictured. Its other cells were under cloud.
+pub data Picture { strip: Strip, clear: List<Cell> }
+
 // What a pass can do: aim anywhere in a band of columns that's as tall as the map, and picture a
 // strip there that's exactly `swath` columns wide and at most `max_length` rows long.
 pub data Reach { west: Size, east: Size, rows: Size, swath: Size, max_length: Size }
