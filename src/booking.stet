@@ -1,0 +1,53 @@
+// The desk's side of one pass.
+import ./grid { Strip }
+import ./messages { Command, Reply }
+
+pub type Stage = free | requested(Strip) | accepted(Strip) | canceling(Strip) | reported
+
+pub type Booking { pub readonly revision: Size = 0, pub readonly stage: Stage = :free }
+
+pub fn Booking.new() -> Booking { Booking {} }
+
+// Returns the strip that the desk is counting on this pass to picture.
+pub fn Booking.wanted(self) -> Strip? {
+  match @stage {
+    :requested(strip) | :accepted(strip) => strip
+    :free | :canceling(_) | :reported => none
+  }
+}
+
+pub fn Booking.assign(edit self, strip: Strip) {
+  proved require @stage is :free
+
+  @revision += 1
+  @stage = :requested(strip)
+}
+
+// Even a request that was never acknowledged has to be canceled, since it may have arrived.
+pub fn Booking.cancel(edit self) {
+  if @wanted() is some(strip) { @stage = :canceling(strip) }
+}
+
+// Returns the command to keep sending until it's acknowledged.
+pub fn Booking.unacknowledged(self) -> Command? {
+  match @stage {
+    :requested(strip) => :capture(@revision, strip)
+    :canceling(_) => :cancel(@revision)
+    :free | :accepted(_) | :reported => none
+  }
+}
+
+pub fn Booking.hear(edit self, reply: Reply) {
+  // Only the acknowledgment of this very cancellation frees a pass, and it always does.
+  claim if old @stage is not :free {
+    (@stage is :free) == (old @stage is :canceling(_) and reply == :canceled(old @revision))
+  }
+
+  match reply {
+    :accepted(revision) => if revision == @revision and @stage is :requested(strip) {
+      @stage = :accepted(strip)
+    }
+    :canceled(revision) => if revision == @revision and @stage is :canceling(_) { @stage = :free }
+    :report(_) => @stage = :reported
+  }
+}

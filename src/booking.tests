@@ -1,0 +1,41 @@
+const first = Strip { west: 0, east: 2, north: 0, south: 3 }
+const second = Strip { west: 4, east: 6, north: 1, south: 2 }
+
+fn being_canceled() -> Booking {
+  var booking = Booking()
+  booking.assign(first)
+  booking.cancel()
+  booking
+}
+
+test "a request is repeated until it's accepted" {
+  var booking = Booking()
+  booking.assign(first)
+  expect booking.unacknowledged() == :capture(1, first)
+  booking.hear(:accepted(1))
+  expect booking.unacknowledged() is none and booking.wanted() == first
+}
+
+test "a late acceptance doesn't undo a cancellation" {
+  var booking = being_canceled()
+  booking.hear(:accepted(1))
+  expect booking.unacknowledged() == :cancel(1) and booking.wanted() is none
+}
+
+test "replies about an earlier strip are ignored" {
+  var booking = being_canceled()
+  booking.hear(:canceled(1))
+  booking.assign(second)
+  booking.hear(:accepted(1))
+  expect booking.stage == :requested(second)
+  booking.cancel()
+  booking.hear(:canceled(1))
+  expect booking.stage == :canceling(second)
+}
+
+test "a report closes the pass for good" {
+  var booking = being_canceled()
+  booking.hear(:report(none))
+  booking.hear(:canceled(1))
+  expect booking.stage is :reported
+}
