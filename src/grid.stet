@@ -11,6 +11,8 @@ pub fn Strip.has(self, cell: Cell) -> Bool {
 }
 
 pub fn Strip.cells(self) -> List<Cell> {
+  claim every cell: Cell { result.has(cell) == @has(cell) }
+
   var cells = List<Cell>()
   for row in @north..@south {
     for column in @west..@east { cells.push(Cell { column, row }) }
@@ -29,6 +31,8 @@ pub data Picture { strip: Strip, clear: List<Cell> }
 // What a pass can do: aim anywhere in a band of columns that's as tall as the map, and picture a
 // strip there that's exactly `swath` columns wide and at most `max_length` rows long.
 pub data Reach { west: Size, east: Size, rows: Size, swath: Size, max_length: Size }
+
+pub fn Reach.band(self) -> Strip { Strip { west: @west, east: @east, north: 0, south: @rows } }
 
 pub spec fn Reach.allows(self, strip: Strip) -> Bool {
   @west <= strip.west

@@ -1,0 +1,167 @@
+// The rules that the tasking desk follows. It knows the orders and the timetable, and learns all
+// else from the satellites' replies.
+import ./booking { Booking }
+import ./cutting { Worth, best_cut, is_barren, is_best }
+import ./grid { Cell, Strip }
+import ./ledger { Ledger, credits }
+import ./messages { Downlink, PassId, Uplink }
+import ./minutes { Minute }
+import ./orders { Book }
+import ./timetable { Timetable }
+
+pub type Planner {
+  pub readonly timetable: Timetable,
+
+  // How long after a pass the desk waits for its report before it offers the cells to other passes.
+  pub readonly patience: Minute,
+  pub readonly ledger: Ledger,
+  pub readonly bookings: List<Booking>,
+  receipts_due: Set<PassId>,
+}
+  claim @bookings.size == @timetable.passes.size
+
+pub fn Planner.new(take book: Book, take timetable: Timetable, patience: Minute) -> Planner {
+  claim result.ledger.delivered.is_empty()
+
+  bookings = List.filled(timetable.passes.size, Booking())
+  Planner { timetable, patience, ledger: Ledger(book), bookings, receipts_due: Set() }
+}
+
+// Returns the strip that this pass keeps other passes away from. A request that's still
+// unacknowledged when its pass comes was probably lost, so the desk doesn't wait for its report.
+pub fn Planner.held_by(self, pass: PassId, now: Minute) -> Strip? {
+  flies_at = @timetable.passes[pass].at
+  match @bookings[pass].stage {
+    :requested(strip) if now < flies_at => strip
+    :accepted(strip) if now < flies_at + @patience => strip
+    :free | :requested(_) | :accepted(_) | :canceling(_) | :reported => none
+  }
+}
+
+spec fn is_left_to(desk: Planner, other: Int, cell: Cell, now: Minute) -> Bool {
+  match desk.bookings[other].stage {
+    :requested(strip) => strip.has(cell) and now < desk.timetable.passes[other].at
+    :accepted(strip) => strip.has(cell) and now < desk.timetable.passes[other].at + desk.patience
+    else => false
+  }
+}
+
+// What a picture of this cell by this pass is worth at this time.
+spec fn outstanding_value(desk: Planner, pass: PassId, cell: Cell, now: Minute) -> Int {
+  is_left_to_another = any other in 0..desk.bookings.size {
+    other != pass and is_left_to(desk, other, cell, now)
+  }
+
+  if is_left_to_another or desk.ledger.delivered.has(cell) { return 0 }
+  desk.ledger.book.order_at(cell)?.value else 0
+}
+
+fn Planner.held_by_others(self, pass: PassId, now: Minute) -> List<Strip> {
+  claim every cell: Cell {
+    result.any(strip => strip.has(cell))
+      == any other in 0..@bookings.size { other != pass and is_left_to(self, other, cell, now) }
+  }
+
+  var strips = List<Strip>()
+  for other in 0..@bookings.size {
+    if other != pass and @held_by(other, now) is some(strip) { strips.push(strip) }
+  }
+
+  strips
+}
+
+// Returns the outstanding value of each cell within the pass's reach.
+fn Planner.outstanding(self, pass: PassId, now: Minute) -> Worth {
+  claim every cell: Cell {
+    if @timetable.passes[pass].reach.band().has(cell) {
+      (result.get(cell) else 0) == outstanding_value(self, pass, cell, now)
+    }
+  }
+
+  held = @held_by_others(pass, now)
+  var worth = Worth()
+  cells = @timetable.passes[pass].reach.band().cells()
+  for at, cell in cells {
+    invariant every seen: Cell {
+      (worth.get(seen) else 0)
+        == if cells[..at].has(seen) { outstanding_value(self, pass, seen, now) } else { 0 }
+    }
+
+    order = @ledger.book.order_at(cell) else continue
+    if @ledger.delivered.has(cell) or held.any(strip => strip.has(cell)) { continue }
+    worth[cell] = order.value
+  }
+
+  worth
+}
+
+// Returns what a pass's booking should become, now that its satellite is in contact.
+fn Planner.reviewed(self, pass: PassId, now: Minute) -> Booking {
+  // A free pass gets the best strip, and stays free only if no strip is worth anything.
+  claim if @bookings[pass].stage is :free {
+    match result.stage {
+      :requested(strip) => is_best(@outstanding(pass, now), @timetable.passes[pass].reach, strip)
+      :free => is_barren(@outstanding(pass, now), @timetable.passes[pass].reach)
+      else => false
+    }
+  }
+
+  var booking = @bookings[pass]
+  if booking.stage is :free {
+    if best_cut(@outstanding(pass, now), @timetable.passes[pass].reach) is some(cut) {
+      booking.assign(cut.strip)
+    }
+  }
+
+  booking
+}
+
+// The desk plans two contacts ahead, so that it has a second chance if the first fails.
+fn Planner.passes_to_plan(self, satellite: Size, now: Minute) -> List<PassId> {
+  horizon = now + 2 * @timetable.contacts[satellite].period
+  var passes = List<PassId>()
+  for id, pass in @timetable.passes {
+    if pass.satellite == satellite and now < pass.at <= horizon { passes.push(id) }
+  }
+
+  passes
+}
+
+// Plans a satellite's coming passes, earliest first, and returns what to send it in this minute of
+// contact.
+pub fn Planner.contact(edit self, satellite: Size, now: Minute) -> List<Uplink> {
+  claim identical(@ledger, old @ledger)
+
+  var messages = List<Uplink>()
+  for pass in @passes_to_plan(satellite, now) {
+    @bookings[pass] = @reviewed(pass, now)
+    if @bookings[pass].unacknowledged() is some(command) { messages.push(Uplink { pass, command }) }
+  }
+
+  // A receipt is sent once for each report that's heard. If it's lost, the report comes again.
+  for pass in @receipts_due.filter(pass => @timetable.passes[pass].satellite == satellite) {
+    messages.push(Uplink { pass, command: :receipt })
+    @receipts_due.swap_remove(pass)
+  }
+
+  messages
+}
+
+pub fn Planner.receive(edit self, message: Downlink, now: Minute) {
+  // Cells are delivered by the first report of their picture, and by nothing else.
+  claim if message.reply is :report(some(picture))
+      and (old @bookings)[message.pass].stage is not :reported {
+    credits(old @ledger, picture.clear, now, @ledger)
+  } else {
+    identical(@ledger, old @ledger)
+  }
+
+  if message.reply is :report(report) {
+    @receipts_due.add(message.pass)
+    if @bookings[message.pass].stage is not :reported and report is some(picture) {
+      @ledger.confirm(picture, now)
+    }
+  }
+
+  @bookings[message.pass].hear(message.reply)
+}

@@ -1,0 +1,87 @@
+import ./grid { Picture, Reach }
+import ./messages { Command, Reply }
+import ./timetable { Contacts, Pass }
+
+// Each of three satellites has one pass, which can picture one whole column.
+const farms = """
+  order a 5 9 Dear
+  order b 1 9 Cheap
+  map
+  ab
+  ab
+  ab
+  """
+
+const dear = Strip { west: 0, east: 1, north: 0, south: 3 }
+const cheap = Strip { west: 1, east: 2, north: 0, south: 3 }
+
+// The passes are at minutes 100, 200 and 300, and the desk waits 50 minutes for a report.
+fn new_desk() -> Planner {
+  reach = Reach { west: 0, east: 2, rows: 3, swath: 1, max_length: 3 }
+  passes = List.filled_by(3, satellite => Pass { satellite, at: 100 * (satellite + 1), reach })
+  contacts = List.filled(3, Contacts { first: 0, period: 150, length: 60 })
+  Planner(orders.parse(farms), Timetable { passes, contacts, end: 400 }, 50)
+}
+
+fn Planner.commands(edit self, satellite: Size, now: Minute) -> List<Command> {
+  @contact(satellite, now).map(message => message.command)
+}
+
+fn Planner.hear(edit self, pass: PassId, reply: Reply, now: Minute) {
+  @receive(Downlink { pass, reply }, now)
+}
+
+fn all_clear(strip: Strip) -> Reply { :report(Picture { strip, clear: strip.cells() }) }
+
+test "the order is divided among the passes, dearest strip first" {
+  var desk = new_desk()
+  expect desk.commands(0, 0) == [:capture(1, dear)]
+  expect desk.commands(1, 0) == [:capture(1, cheap)]
+  expect desk.commands(2, 0).is_empty()
+}
+
+test "a pass isn't planned once it's due, or more than two contacts ahead" {
+  var desk = new_desk()
+  expect desk.commands(0, 100).is_empty() and desk.commands(2, -1).is_empty()
+  expect desk.commands(2, 0) == [:capture(1, dear)]
+}
+
+test "a command is repeated until it's accepted, which delivers nothing" {
+  var desk = new_desk()
+  expect desk.commands(0, 0) == desk.commands(0, 1)
+  desk.hear(0, :accepted(1), 2)
+  expect desk.commands(0, 2).is_empty() and desk.ledger.delivered.is_empty()
+}
+
+test "the cloudy remainder is recut for another satellite" {
+  var desk = new_desk()
+  _ = desk.commands(0, 0)
+  desk.hear(0, :report(Picture { strip: dear, clear: [Cell { column: 0, row: 0 }] }), 150)
+  expect desk.commands(1, 150) == [:capture(1, Strip { ..dear, north: 1 })]
+}
+
+test "an unconfirmed strip is passed on when the desk's patience runs out" {
+  (now, strip) = each((149, cheap), (150, dear))
+  var desk = new_desk()
+  _ = desk.commands(0, 0)
+  desk.hear(0, :accepted(1), 1)
+  expect desk.commands(1, now) == [:capture(1, strip)]
+}
+
+test "a strip that was never accepted is passed on as soon as its pass is due" {
+  (now, strip) = each((99, cheap), (100, dear))
+  var desk = new_desk()
+  _ = desk.commands(0, 0)
+  expect desk.commands(1, now) == [:capture(1, strip)]
+}
+
+test "a repeated report counts once, and gets another receipt" {
+  var desk = new_desk()
+  _ = desk.commands(0, 0)
+  for now in [150, 151] {
+    desk.hear(0, all_clear(dear), now)
+    expect not desk.commands(1, now).has(:receipt)
+    expect desk.commands(0, now) == [:receipt] and desk.commands(0, now).is_empty()
+    expect desk.ledger.delivered.values() == [150, 150, 150]
+  }
+}
