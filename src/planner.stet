@@ -1,13 +1,13 @@
 // The rules that the tasking desk follows. It knows the orders and the timetable, and learns all
 // else from the satellites' replies.
 import ./booking { Booking }
-import ./cutting { Worth, best_cut, is_barren, is_best }
+import ./cutting { Worth, add_up, best_cut, is_barren, is_best }
 import ./grid { Cell, Strip }
 import ./ledger { Ledger, credits }
 import ./messages { Downlink, PassId, Uplink }
 import ./minutes { Minute }
 import ./orders { Book }
-import ./timetable { Timetable }
+import ./timetable { Pass, Timetable }
 
 pub type Planner {
   pub readonly timetable: Timetable,
@@ -95,6 +95,18 @@ fn Planner.outstanding(self, pass: PassId, now: Minute) -> Worth {
   worth
 }
 
+// A cancellation whose acknowledgment is lost wastes the pass. So a strip that's still worth
+// something is given up only for one that's worth twice as much, and only if there's a later minute
+// of contact in which to send that one.
+fn Planner.should_cancel(self, pass: PassId, strip: Strip, now: Minute) -> Bool {
+  Pass { satellite, at, reach } = @timetable.passes[pass]
+  worth = @outstanding(pass, now)
+  value = add_up(worth, strip)
+  if value == 0 { return true }
+  if @timetable.contacts[satellite].next(now + 1) >= at { return false }
+  best_cut(worth, reach) is some(cut) and cut.value >= 2 * value
+}
+
 // Returns what a pass's booking should become, now that its satellite is in contact.
 fn Planner.reviewed(self, pass: PassId, now: Minute) -> Booking {
   // A free pass gets the best strip, and stays free only if no strip is worth anything.
@@ -106,11 +118,18 @@ fn Planner.reviewed(self, pass: PassId, now: Minute) -> Booking {
     }
   }
 
+  // Any other pass keeps its strip, and can only begin to be canceled.
+  claim @bookings[pass].stage is :free
+    or result == @bookings[pass]
+    or @bookings[pass].wanted() is some(strip) and result.stage == :canceling(strip)
+
   var booking = @bookings[pass]
   if booking.stage is :free {
     if best_cut(@outstanding(pass, now), @timetable.passes[pass].reach) is some(cut) {
       booking.assign(cut.strip)
     }
+  } else if booking.wanted() is some(strip) and @should_cancel(pass, strip, now) {
+    booking.cancel()
   }
 
   booking
@@ -131,6 +150,15 @@ fn Planner.passes_to_plan(self, satellite: Size, now: Minute) -> List<PassId> {
 // contact.
 pub fn Planner.contact(edit self, satellite: Size, now: Minute) -> List<Uplink> {
   claim identical(@ledger, old @ledger)
+
+  // A pass that's being canceled stays so, and is sent no other work.
+  claim every pass, booking in old @bookings {
+    if booking.stage is :canceling(_) {
+      @bookings[pass] == booking and every message in result {
+        message.pass != pass or message.command is not :capture(_, _)
+      }
+    }
+  }
 
   var messages = List<Uplink>()
   for pass in @passes_to_plan(satellite, now) {
@@ -154,6 +182,17 @@ pub fn Planner.receive(edit self, message: Downlink, now: Minute) {
     credits(old @ledger, picture.clear, now, @ledger)
   } else {
     identical(@ledger, old @ledger)
+  }
+
+  // A cancellation ends only with its own acknowledgment, or with the pass's report.
+  claim every pass, booking in old @bookings {
+    if booking.stage is :canceling(_) and @bookings[pass] != booking {
+      message.pass == pass and match message.reply {
+        :canceled(revision) => revision == booking.revision
+        :report(_) => @bookings[pass].stage is :reported
+        :accepted(_) => false
+      }
+    }
   }
 
   if message.reply is :report(report) {

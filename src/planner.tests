@@ -3,24 +3,19 @@ import ./messages { Command, Reply }
 import ./timetable { Contacts, Pass }
 
 // Each of three satellites has one pass, which can picture one whole column.
-const farms = """
-  order a 5 9 Dear
-  order b 1 9 Cheap
-  map
-  ab
-  ab
-  ab
-  """
+fn farms(cheap_value: Int) -> Book {
+  orders.parse("order a 6 9 Dear\norder b {cheap_value} 9 Cheap\nmap\nab\nab\nab")
+}
 
 const dear = Strip { west: 0, east: 1, north: 0, south: 3 }
 const cheap = Strip { west: 1, east: 2, north: 0, south: 3 }
 
 // The passes are at minutes 100, 200 and 300, and the desk waits 50 minutes for a report.
-fn new_desk() -> Planner {
+fn new_desk(cheap_value: Int = 1) -> Planner {
   reach = Reach { west: 0, east: 2, rows: 3, swath: 1, max_length: 3 }
   passes = List.filled_by(3, satellite => Pass { satellite, at: 100 * (satellite + 1), reach })
   contacts = List.filled(3, Contacts { first: 0, period: 150, length: 60 })
-  Planner(orders.parse(farms), Timetable { passes, contacts, end: 400 }, 50)
+  Planner(farms(cheap_value), Timetable { passes, contacts, end: 400 }, 50)
 }
 
 fn Planner.commands(edit self, satellite: Size, now: Minute) -> List<Command> {
@@ -84,4 +79,44 @@ test "a repeated report counts once, and gets another receipt" {
     expect desk.commands(0, now) == [:receipt] and desk.commands(0, now).is_empty()
     expect desk.ledger.delivered.values() == [150, 150, 150]
   }
+}
+
+// Pass 0's report is overdue, so pass 2 has been sent to the same strip. Then the report arrives,
+// with this many rows clear.
+fn after_late_report(clear_rows: Int, cheap_value: Int = 1) -> Planner {
+  var desk = new_desk(cheap_value)
+  _ = desk.commands(0, 0)
+  _ = desk.commands(2, 150)
+  desk.hear(2, :accepted(1), 151)
+  clear = Strip { ..dear, south: clear_rows }.cells()
+  desk.hear(0, :report(Picture { strip: dear, clear }), 151)
+  desk
+}
+
+test "a canceled pass gets new work only after the acknowledgment" {
+  var desk = after_late_report(3)
+  for now in 152..299 { expect desk.commands(2, now) == [:cancel(1)] }
+  desk.hear(2, :canceled(1), 299)
+  expect desk.commands(2, 299) == [:capture(2, cheap)]
+}
+
+test "a picture that's taken in spite of a cancellation still counts" {
+  var desk = after_late_report(3)
+  _ = desk.commands(1, 152)
+  desk.bookings[1].cancel()
+  desk.hear(1, all_clear(cheap), 210)
+  expect desk.ledger.is_complete()
+}
+
+test "the cells of a strip that's being canceled are offered to other passes" {
+  var desk = after_late_report(0)
+  desk.bookings[2].cancel()
+  expect desk.commands(1, 152) == [:capture(1, dear)]
+}
+
+test "a strip with some value left is given up only for twice as much, and in good time" {
+  (cheap_value, now, is_canceled) =
+    each((3, 152, false), (4, 152, true), (4, 208, true), (4, 209, false))
+  var desk = after_late_report(2, cheap_value)
+  expect desk.commands(2, now).has(:cancel(1)) == is_canceled
 }
