@@ -1,0 +1,91 @@
+// Runs the desk and the satellites a minute at a time. They share nothing but their links.
+import random
+import ./chance { Percent, fresh_seed }
+import ./grid { Picture }
+import ./link { Faults, Link }
+import ./messages { Downlink, PassId, Uplink }
+import ./minutes { Minute }
+import ./orders { Book }
+import ./planner { Planner }
+import ./satellite { Satellite }
+import ./sky { Sky }
+import ./timetable { Fleet }
+
+// The odds that the world is drawn from. The desk knows these, but not how they will fall.
+pub data Climate { clouds: Percent, faults: Faults }
+
+pub data Campaign { fleet: Fleet, climate: Climate, patience: Minute, end: Minute, seed: Int }
+
+pub type Event =
+  | flew(pass: PassId, picture: Picture?)
+  | desk_sent(Uplink)
+  | satellite_heard(Uplink)
+  | desk_heard(Downlink)
+
+pub type Simulation {
+  pub readonly now: Minute,  // the next minute to run
+  pub readonly desk: Planner,
+  pub readonly satellites: List<Satellite>,
+  pub readonly links: List<Link>,  // one for each satellite
+  pub readonly sky: Sky,
+  next_pass: PassId = 0,
+}
+
+pub fn Simulation.new(take book: Book, campaign: Campaign) -> Simulation {
+  Campaign { fleet, climate, patience, end, seed } = campaign
+  var rng = random.new(seed)
+  schedule = timetable.generate(fleet, book.columns, book.rows, end, fresh_seed(edit rng))
+  sky = Sky { cover: climate.clouds, seed: fresh_seed(edit rng) }
+  links = schedule.contacts.map(contacts => Link(contacts, climate.faults, fresh_seed(edit rng)))
+  satellites = List.filled(fleet.satellites, Satellite())
+  Simulation { now: 0, desk: Planner(book, schedule, patience), satellites, links, sky }
+}
+
+pub fn Simulation.is_over(self) -> Bool { @now >= @desk.timetable.end }
+
+// Runs one minute, and returns what happened in it.
+pub fn Simulation.step(edit self) -> List<Event> {
+  var events = List<Event>()
+  @fly_passes(edit events)
+  for satellite in 0..@satellites.size { @carry_replies(satellite, edit events) }
+  for satellite in 0..@satellites.size {
+    if @links[satellite].contacts.is_open(@now) { @carry_commands(satellite, edit events) }
+  }
+
+  @now += 1
+  events
+}
+
+fn Simulation.fly_passes(edit self, edit events: List<Event>) {
+  while @desk.timetable.passes.get(@next_pass) is some(pass) and pass.at <= @now {
+    picture = @satellites[pass.satellite].fly(@next_pass, cell => @sky.is_clear(cell, pass.at))
+    events.push(:flew(@next_pass, picture))
+    @next_pass += 1
+  }
+}
+
+fn Simulation.carry_replies(edit self, satellite: Size, edit events: List<Event>) {
+  edit link = @links[satellite]
+  if link.contacts.is_open(@now) {
+    for report in @satellites[satellite].reports() { link.send_down(report, @now) }
+  }
+
+  for message in link.arrivals_at_desk(@now) {
+    @desk.receive(message, @now)
+    events.push(:desk_heard(message))
+  }
+}
+
+// The desk hears the acknowledgments in the next minute at the earliest.
+fn Simulation.carry_commands(edit self, satellite: Size, edit events: List<Event>) {
+  edit link = @links[satellite]
+  for message in @desk.contact(satellite, @now) {
+    link.send_up(message, @now)
+    events.push(:desk_sent(message))
+  }
+
+  for message in link.arrivals_at_satellite(@now) {
+    if @satellites[satellite].receive(message) is some(reply) { link.send_down(reply, @now) }
+    events.push(:satellite_heard(message))
+  }
+}
