@@ -4,7 +4,9 @@ pub type Minute = Int
 pub const hour = 60
 
 // No time or delay that a user gives can be longer than a year.
-pub type Hours = Int where 0 <= it <= 365 * 24
+pub const max_hours = 365 * 24
+
+pub type Hours = Int where 0 <= it <= max_hours
 
 pub fn clock(time: Minute) -> Text { "{time / hour}h{(time % hour).zero_pad(2)}" }
 

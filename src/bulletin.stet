@@ -1,0 +1,82 @@
+// What the desk can tell its customers, from what it has heard so far.
+import unicode
+import ./grid { Cell }
+import ./minutes { Minute, clock }
+import ./orders { Book }
+import ./planner { Planner }
+
+pub const legend = """
+  a-z waiting   + booked   ? flown but unconfirmed   # delivered   . not ordered
+  """
+
+// Draws a mark for each ordered cell.
+fn draw(book: Book, mark: fn(Cell, orders.Order) -> u8) -> Text {
+  var map = ""
+  for row in 0..book.rows {
+    map.add("  ")
+    for column in 0..book.columns {
+      cell = Cell { column, row }
+      map.push_char(Char(if book.order_at(cell) is some(order) { mark(cell, order) } else { '.' }))
+    }
+
+    map.push('\n')
+  }
+
+  map
+}
+
+// A later pass's mark replaces an earlier one's, so a cell that has been passed on shows as booked.
+fn booking_marks(desk: Planner, now: Minute) -> Map<Cell, u8> {
+  var marks = Map<Cell, u8>()
+  for pass, booking in desk.bookings {
+    strip = booking.wanted() else continue
+    mark: u8 = if desk.timetable.passes[pass].at < now { '?' } else { '+' }
+    for cell in strip.cells() { marks[cell] = mark }
+  }
+
+  marks
+}
+
+pub fn coverage_map(desk: Planner, now: Minute) -> Text {
+  marks = booking_marks(desk, now)
+  draw(desk.ledger.book, (cell, order) => {
+    if desk.ledger.delivered.has(cell) { '#' } else { marks.get(cell) else order.letter }
+  })
+}
+
+fn standing(desk: Planner, order: Size, now: Minute) -> Text {
+  due = desk.ledger.book.orders[order].due
+  match desk.ledger.progress(order).finished {
+    some(at) if at <= due => "done at {clock(at)}"
+    some(at) => "done late, at {clock(at)}"
+    none if now > due => "OVERDUE"
+    none => "open"
+  }
+}
+
+fn order_table(desk: Planner, now: Minute) -> Text {
+  var rows: List<List<Text>> = [["", "order", "value", "delivered", "due", "standing"]]
+  for index, order in desk.ledger.book.orders {
+    progress = desk.ledger.progress(index)
+    rows.push([
+      "  {Char(order.letter)}",
+      order.name,
+      "{order.value}",
+      "{progress.delivered}/{progress.ordered}",
+      clock(order.due),
+      standing(desk, index, now),
+    ])
+  }
+
+  unicode.format_table(rows, [:left, :left, :right, :right, :right])
+}
+
+// `now` is the next minute to run.
+pub fn write(desk: Planner, now: Minute) -> Text {
+  delivered = desk.ledger.delivered.size
+  ordered = desk.ledger.book.owners.size
+  "== {clock(now)}: {delivered} of {ordered} cells delivered ==\n"
+    + coverage_map(desk, now)
+    + "\n"
+    + order_table(desk, now)
+}

@@ -1,0 +1,38 @@
+import ./grid { Picture, Reach, Strip }
+import ./messages { Downlink }
+import ./timetable { Contacts, Pass, Timetable }
+
+// Three passes, at minutes 10, 20 and 30, are booked for the first three columns. The first has
+// reported at minute `reported_at`, with its bottom cell under cloud.
+fn desk_after_report(reported_at: Minute) -> Planner {
+  book = orders.parse("order a 9 1 Apples\norder b 1 2 Beans\nmap\nabbb.\nbbbb.")
+  reach = Reach { west: 0, east: 5, rows: 2, swath: 1, max_length: 2 }
+  passes = [10, 20, 30].map(at => Pass { satellite: 0, at, reach })
+  contacts = Contacts { first: 0, period: 100, length: 1 }
+  var desk = Planner(book, Timetable { passes, contacts: [contacts], end: 200 }, 50)
+  _ = desk.contact(0, 0)
+  strip = Strip { west: 0, east: 1, north: 0, south: 2 }
+  picture = Picture { strip, clear: [Cell { column: 0, row: 0 }] }
+  desk.receive(Downlink { pass: 0, reply: :report(picture) }, reported_at)
+  desk
+}
+
+test "a bulletin shows where each cell and each order stands" {
+  expect write(desk_after_report(15), 25) == """
+    == 0h25: 1 of 8 cells delivered ==
+      #?+b.
+      b?+b.
+
+         order   value  delivered   due  standing
+      a  Apples      9        1/1  1h00  done at 0h15
+      b  Beans       1        0/7  2h00  open
+
+    """
+}
+
+test "an order is on time until the end of the minute that it's due" {
+  expect standing(desk_after_report(60), 0, 61) == "done at 1h00"
+  expect standing(desk_after_report(61), 0, 62) == "done late, at 1h01"
+  expect standing(desk_after_report(15), 1, 120) == "open"
+  expect standing(desk_after_report(15), 1, 121) == "OVERDUE"
+}
