@@ -1,10 +1,15 @@
 // The desk's side of one pass.
 import ./grid { Strip }
 import ./messages { Command, Reply }
+import ./minutes { Minute }
 
 pub type Stage = free | requested(Strip) | accepted(Strip) | canceling(Strip) | reported
 
-pub type Booking { pub readonly revision: Size = 0, pub readonly stage: Stage = :free }
+pub type Booking {
+  pub readonly revision: Size = 0,       // how many strips the pass has been given
+  pub readonly assigned_at: Minute = 0,  // when it was given the latest
+  pub readonly stage: Stage = :free,
+}
 
 pub fn Booking.new() -> Booking { Booking {} }
 
@@ -16,10 +21,11 @@ pub fn Booking.wanted(self) -> Strip? {
   }
 }
 
-pub fn Booking.assign(edit self, strip: Strip) {
+pub fn Booking.assign(edit self, strip: Strip, now: Minute) {
   proved require @stage is :free
 
   @revision += 1
+  @assigned_at = now
   @stage = :requested(strip)
 }
 

@@ -3,14 +3,14 @@ const second = Strip { west: 4, east: 6, north: 1, south: 2 }
 
 fn being_canceled() -> Booking {
   var booking = Booking()
-  booking.assign(first)
+  booking.assign(first, 0)
   booking.cancel()
   booking
 }
 
 test "a request is repeated until it's accepted" {
   var booking = Booking()
-  booking.assign(first)
+  booking.assign(first, 0)
   expect booking.unacknowledged() == :capture(1, first)
   booking.hear(:accepted(1))
   expect booking.unacknowledged() is none and booking.wanted() == first
@@ -25,7 +25,7 @@ test "a late acceptance doesn't undo a cancellation" {
 test "replies about an earlier strip are ignored" {
   var booking = being_canceled()
   booking.hear(:canceled(1))
-  booking.assign(second)
+  booking.assign(second, 1)
   booking.hear(:accepted(1))
   expect booking.stage == :requested(second)
   booking.cancel()

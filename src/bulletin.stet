@@ -6,11 +6,11 @@ import ./orders { Book }
 import ./planner { Planner }
 
 pub const legend = """
-  a-z waiting   + booked   ? flown but unconfirmed   # delivered   . not ordered
+  a-z waiting   ~ was cloudy   + booked   ? flown but unconfirmed   # delivered   . not ordered
   """
 
 // Draws a mark for each ordered cell.
-fn draw(book: Book, mark: fn(Cell, orders.Order) -> u8) -> Text {
+pub fn draw(book: Book, mark: fn(Cell, orders.Order) -> u8) -> Text {
   var map = ""
   for row in 0..book.rows {
     map.add("  ")
@@ -25,9 +25,14 @@ fn draw(book: Book, mark: fn(Cell, orders.Order) -> u8) -> Text {
   map
 }
 
-// A later pass's mark replaces an earlier one's, so a cell that has been passed on shows as booked.
-fn booking_marks(desk: Planner, now: Minute) -> Map<Cell, u8> {
+// Returns the marks for cells that aren't delivered. A later pass's mark replaces an earlier one's,
+// so a cell that has been passed on shows as booked.
+fn remainder_marks(desk: Planner, now: Minute) -> Map<Cell, u8> {
   var marks = Map<Cell, u8>()
+  for _, filed in desk.archive {
+    for cell in filed.picture.strip.cells() { marks[cell] = '~' }
+  }
+
   for pass, booking in desk.bookings {
     strip = booking.wanted() else continue
     mark: u8 = if desk.timetable.passes[pass].at < now { '?' } else { '+' }
@@ -38,7 +43,7 @@ fn booking_marks(desk: Planner, now: Minute) -> Map<Cell, u8> {
 }
 
 pub fn coverage_map(desk: Planner, now: Minute) -> Text {
-  marks = booking_marks(desk, now)
+  marks = remainder_marks(desk, now)
   draw(desk.ledger.book, (cell, order) => {
     if desk.ledger.delivered.has(cell) { '#' } else { marks.get(cell) else order.letter }
   })

@@ -21,7 +21,7 @@ test "a bulletin shows where each cell and each order stands" {
   expect write(desk_after_report(15), 25) == """
     == 0h25: 1 of 8 cells delivered ==
       #?+b.
-      b?+b.
+      ~?+b.
 
          order   value  delivered   due  standing
       a  Apples      9        1/1  1h00  done at 0h15

@@ -4,6 +4,7 @@
 import ./booking { Booking }
 import ./grid { Cell, Picture, Strip }
 import ./messages { Command, Reply }
+import ./minutes { Minute }
 import ./slot { Slot }
 
 pub type Handshake {
@@ -63,7 +64,7 @@ spec fn is_blank(satellite: Slot, taken: [Picture]) -> Bool {
 pub fn Handshake.new() -> Handshake { Handshake {} }
 
 pub type Event =
-  | assign(Strip)
+  | assign(Strip, Minute)
   | cancel
   | send_command
   | send_receipt
@@ -75,7 +76,7 @@ pub type Event =
 // An event that can't happen yet does nothing.
 pub fn Handshake.step(edit self, event: Event) {
   match event {
-    :assign(strip) => if @desk.stage is :free { @desk.assign(strip) }
+    :assign(strip, now) => if @desk.stage is :free { @desk.assign(strip, now) }
     :cancel => @desk.cancel()
     :send_command => if @desk.unacknowledged() is some(command) { @commands.push(command) }
     :send_receipt => @commands.push(:receipt)
@@ -94,13 +95,13 @@ test "a pass is given other work, and then its first request turns up" {
   first = Strip { west: 0, east: 1, north: 0, south: 1 }
   second = Strip { west: 1, east: 2, north: 0, south: 1 }
   events: List<Event> = [
-    :assign(first),
+    :assign(first, 0),
     :send_command,
     :cancel,
     :send_command,
     :command_arrives(1),
     :reply_arrives(0),
-    :assign(second),
+    :assign(second, 1),
     :send_command,
     :command_arrives(2),
     :command_arrives(0),

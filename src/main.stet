@@ -9,6 +9,7 @@ import ./orders { Book }
 import ./simulation { Campaign, Climate, Simulation }
 import ./timetable { Fleet }
 import ./bulletin
+import ./summary
 
 const valley: [u8] = embed "../orders/valley.txt"
 
@@ -75,6 +76,7 @@ fn run(take book: Book, options: Options) {
   }
 
   Console.print(bulletin.write(world.desk, world.now))
+  Console.print(summary.write(world.desk, world.links))
 }
 
 fn main() -> u8 {

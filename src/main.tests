@@ -9,7 +9,7 @@ fn with_tool(scene: fn()) {
 }
 
 fn headings(output: Str) -> List<Text> {
-  output.lines().filter(line => line.starts_with("==")).map(line => "{line}")
+  output.lines().filter(line => line.ends_with("delivered ==")).map(line => "{line}")
 }
 
 test "bulletins come at each interval, and at the end" with scenarios {
@@ -48,5 +48,16 @@ test "bad orders exit with 1, and a bad command line with 2" with scenarios {
     for options in ["--clouds 101", "--satellites 0", "--every 0", "--contact-minutes 61"] {
       expect run_command(options).exit_code == 2
     }
+  })
+}
+
+test "a run ends with an account of its effort" with scenarios {
+  with_tool(() => {
+    output = run_command("plot --clouds 0 --loss 0 --outages 0 --late 0 --echoes 0").stdout
+    expect output.contains(
+      "== Duplicated effort: 0 of 3 clear looks at ordered cells ==\n  .--\n  .-.\n"
+    )
+    expect output.contains(" 1  took a picture that was wanted\n")
+    expect output.contains(" 0  took one in spite of a cancellation\n")
   })
 }

@@ -2,12 +2,15 @@
 // else from the satellites' replies.
 import ./booking { Booking }
 import ./cutting { Worth, add_up, best_cut, is_barren, is_best }
-import ./grid { Cell, Strip }
+import ./grid { Cell, Picture, Strip }
 import ./ledger { Ledger, credits }
 import ./messages { Downlink, PassId, Uplink }
 import ./minutes { Minute }
 import ./orders { Book }
 import ./timetable { Pass, Timetable }
+
+// A picture that has been reported, and how it came to be taken.
+pub data Filed { picture: Picture, assigned_at: Minute, was_canceling: Bool }
 
 pub type Planner {
   pub readonly timetable: Timetable,
@@ -16,7 +19,8 @@ pub type Planner {
   pub readonly patience: Minute,
   pub readonly ledger: Ledger,
   pub readonly bookings: List<Booking>,
-  receipts_due: Set<PassId>,
+  pub readonly archive: Map<PassId, Filed> = Map(),
+  receipts_due: Set<PassId> = Set(),
 }
   claim @bookings.size == @timetable.passes.size
 
@@ -24,7 +28,7 @@ pub fn Planner.new(take book: Book, take timetable: Timetable, patience: Minute)
   claim result.ledger.delivered.is_empty()
 
   bookings = List.filled(timetable.passes.size, Booking())
-  Planner { timetable, patience, ledger: Ledger(book), bookings, receipts_due: Set() }
+  Planner { timetable, patience, ledger: Ledger(book), bookings }
 }
 
 // Returns the strip that this pass keeps other passes away from. A request that's still
@@ -126,7 +130,7 @@ fn Planner.reviewed(self, pass: PassId, now: Minute) -> Booking {
   var booking = @bookings[pass]
   if booking.stage is :free {
     if best_cut(@outstanding(pass, now), @timetable.passes[pass].reach) is some(cut) {
-      booking.assign(cut.strip)
+      booking.assign(cut.strip, now)
     }
   } else if booking.wanted() is some(strip) and @should_cancel(pass, strip, now) {
     booking.cancel()
@@ -197,8 +201,11 @@ pub fn Planner.receive(edit self, message: Downlink, now: Minute) {
 
   if message.reply is :report(report) {
     @receipts_due.add(message.pass)
-    if @bookings[message.pass].stage is not :reported and report is some(picture) {
+    booking = @bookings[message.pass]
+    if booking.stage is not :reported and report is some(picture) {
       @ledger.confirm(picture, now)
+      was_canceling = booking.stage is :canceling(_)
+      @archive[message.pass] = Filed { picture, assigned_at: booking.assigned_at, was_canceling }
     }
   }
 

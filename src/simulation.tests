@@ -1,5 +1,6 @@
 // Whole campaigns, watched by an auditor that sees only the events and the sky, and judges them by
 // the rules in NOTES.md.
+import ./effort
 import ./grid { Cell, Reach, Strip }
 import ./minutes { hour }
 
@@ -171,4 +172,18 @@ test "in the end, a satellite has a receipt for each report but its latest" {
       expect world.desk.timetable.passes[report.pass].at > world.now - fleet.contact_period
     }
   }
+}
+
+test "every reported look at an ordered cell is tallied once" {
+  (world, auditor) = audit(campaign(50, rough, each(0..5), 40))
+  var clear = 0, all = 0
+  for pass, picture in auditor.taken {
+    if world.desk.bookings[pass].stage is not :reported { continue }
+    clear += picture.clear.count(cell => world.desk.ledger.book.owners.has(cell))
+    all += picture.strip.cells().count(cell => world.desk.ledger.book.owners.has(cell))
+  }
+
+  work = effort.tally(world.desk)
+  expect work.count(:first_clear) == auditor.confirmed.size
+  expect work.duplicates() == clear - auditor.confirmed.size and work.count(:cloudy) == all - clear
 }

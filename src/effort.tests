@@ -1,0 +1,39 @@
+import ./grid { Picture, Reach, Strip }
+import ./messages { Downlink }
+import ./timetable { Contacts, Pass, Timetable }
+import ./orders
+
+const whole = Strip { west: 0, east: 1, north: 0, south: 3 }
+
+fn report(pass: Size, clear_rows: [Int]) -> Downlink {
+  clear = clear_rows.map(row => Cell { column: 0, row })
+  Downlink { pass, reply: :report(Picture { strip: whole, clear }) }
+}
+
+// Two satellites fly over three cells, at minutes 10 and 100.
+fn two_passes() -> Planner {
+  reach = Reach { west: 0, east: 1, rows: 3, swath: 1, max_length: 3 }
+  passes = [Pass { satellite: 0, at: 10, reach }, Pass { satellite: 1, at: 100, reach }]
+  contacts = List.filled(2, Contacts { first: 0, period: 100, length: 100 })
+  Planner(orders.parse("order a 1 9 A\nmap\na\na\na"), Timetable { passes, contacts, end: 200 }, 0)
+}
+
+test "a duplicate is put down to what the desk knew when it cut the strip" {
+  (cut_at, cause) =
+    each((9, Look.not_yet_flown), (10, :unconfirmed), (49, :unconfirmed), (50, :confirmed))
+  var desk = two_passes()
+  if cut_at < 50 { _ = desk.contact(1, cut_at) }
+  desk.receive(report(0, [1]), 50)
+  if cut_at >= 50 { _ = desk.contact(1, cut_at) }
+  desk.receive(report(1, [0, 1]), 110)
+  effort = tally(desk)
+  expect effort.looks == Map.of_pairs([(Look.first_clear, 2), (:cloudy, 3), (cause, 1)])
+  expect effort.duplicates() == 1 and effort.clear_looks[Cell { column: 0, row: 1 }] == 2
+}
+
+test "the later picture is the duplicate, even if it's reported first, and a repeat is none" {
+  var desk = two_passes()
+  _ = desk.contact(1, 20)
+  for message in [report(1, [0]), report(0, [0]), report(0, [0])] { desk.receive(message, 110) }
+  expect tally(desk).looks == Map.of_pairs([(Look.first_clear, 1), (:cloudy, 4), (:unconfirmed, 1)])
+}

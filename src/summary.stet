@@ -1,0 +1,64 @@
+// The closing account of a campaign: the duplicated effort, the passes and the traffic.
+import unicode
+import ./bulletin { draw }
+import ./effort { Effort, Look }
+import ./link { Link, Traffic }
+import ./planner { Planner }
+
+fn count_table(rows: [(Int, Str)]) -> Text {
+  unicode.format_table(rows.map(((count, meaning)) => ["  {count}", "{meaning}"]), [:right])
+}
+
+fn duplicated_effort(desk: Planner, work: Effort) -> Text {
+  duplicates = work.duplicates()
+  clear = work.count(:first_clear) + duplicates
+  map = draw(desk.ledger.book, (cell, _) => match work.clear_looks.get(cell) else 0 {
+    0 => '0'
+    1 => '-'
+    looks if looks <= 9 => u8('0' + looks)
+    else => '*'
+  })
+
+  "== Duplicated effort: {duplicates} of {clear} clear looks at ordered cells ==\n{map}"
+    + "  Clear looks at each cell: - is one, and * is ten or more.\n\n"
+    + count_table(Look.all.map(look => (work.count(look), look.meaning)))
+}
+
+fn passes(desk: Planner) -> Text {
+  reported = desk.bookings.count(booking => booking.stage is :reported)
+  "== Passes: {desk.bookings.size} ==\n"
+    + count_table([
+      (desk.archive.count((_, filed) => not filed.was_canceling), "took a picture that was wanted"),
+      (
+        desk.archive.count((_, filed) => filed.was_canceling),
+        "took one in spite of a cancellation",
+      ),
+      (reported - desk.archive.size, "took none"),
+      (desk.bookings.size - reported, "haven't reported"),
+    ])
+    + "  Passes given new work after an acknowledged cancellation: "
+    + "{desk.bookings.count(booking => booking.revision > 1)}\n"
+}
+
+fn traffic_row(name: Str, traffic: Traffic) -> List<Text> {
+  ["  {name}", "{traffic.sent}", "{traffic.lost}", "{traffic.late}", "{traffic.echoed}"]
+}
+
+fn network(links: [Link]) -> Text {
+  var commands = Traffic {}, replies = Traffic {}
+  for link in links {
+    commands.add(link.commands())
+    replies.add(link.replies())
+  }
+
+  rows: List<List<Text>> = [
+    ["", "sent", "lost", "late", "echoed"],
+    traffic_row("commands", commands),
+    traffic_row("replies", replies),
+  ]
+  "== Network ==\n" + unicode.format_table(rows, [:left, :right, :right, :right, :right])
+}
+
+pub fn write(desk: Planner, links: [Link]) -> Text {
+  [duplicated_effort(desk, effort.tally(desk)), passes(desk), network(links)].join("\n")
+}
