@@ -1,5 +1,6 @@
 // What the desk can tell its customers, from what it has heard so far.
 import unicode
+import ./forecast { Forecast }
 import ./grid { Cell }
 import ./minutes { Minute, clock }
 import ./orders { Book }
@@ -49,17 +50,23 @@ pub fn coverage_map(desk: Planner, now: Minute) -> Text {
   })
 }
 
-fn standing(desk: Planner, order: Size, now: Minute) -> Text {
+fn prospects(outlook: Forecast, order: Size) -> Text {
+  verdict = if outlook.is_endangered(order) { "ENDANGERED" } else { "on track" }
+  "{verdict} (on time in {outlook.on_time[order]}/{outlook.rehearsals})"
+}
+
+fn standing(desk: Planner, order: Size, now: Minute, outlook: Forecast) -> Text {
   due = desk.ledger.book.orders[order].due
   match desk.ledger.progress(order).finished {
     some(at) if at <= due => "done at {clock(at)}"
     some(at) => "done late, at {clock(at)}"
     none if now > due => "OVERDUE"
-    none => "open"
+    none if now >= desk.timetable.end => "UNFINISHED"
+    none => prospects(outlook, order)
   }
 }
 
-fn order_table(desk: Planner, now: Minute) -> Text {
+fn order_table(desk: Planner, now: Minute, outlook: Forecast) -> Text {
   var rows: List<List<Text>> = [["", "order", "value", "delivered", "due", "standing"]]
   for index, order in desk.ledger.book.orders {
     progress = desk.ledger.progress(index)
@@ -69,7 +76,7 @@ fn order_table(desk: Planner, now: Minute) -> Text {
       "{order.value}",
       "{progress.delivered}/{progress.ordered}",
       clock(order.due),
-      standing(desk, index, now),
+      standing(desk, index, now, outlook),
     ])
   }
 
@@ -77,11 +84,11 @@ fn order_table(desk: Planner, now: Minute) -> Text {
 }
 
 // `now` is the next minute to run.
-pub fn write(desk: Planner, now: Minute) -> Text {
+pub fn write(desk: Planner, now: Minute, outlook: Forecast) -> Text {
   delivered = desk.ledger.delivered.size
   ordered = desk.ledger.book.owners.size
   "== {clock(now)}: {delivered} of {ordered} cells delivered ==\n"
     + coverage_map(desk, now)
     + "\n"
-    + order_table(desk, now)
+    + order_table(desk, now, outlook)
 }

@@ -17,22 +17,31 @@ fn desk_after_report(reported_at: Minute) -> Planner {
   desk
 }
 
+const outlook = Forecast { rehearsals: 4, on_time: [4, 1] }
+
 test "a bulletin shows where each cell and each order stands" {
-  expect write(desk_after_report(15), 25) == """
+  expect write(desk_after_report(15), 25, outlook) == """
     == 0h25: 1 of 8 cells delivered ==
       #?+b.
       ~?+b.
 
          order   value  delivered   due  standing
       a  Apples      9        1/1  1h00  done at 0h15
-      b  Beans       1        0/7  2h00  open
+      b  Beans       1        0/7  2h00  ENDANGERED (on time in 1/4)
 
     """
 }
 
 test "an order is on time until the end of the minute that it's due" {
-  expect standing(desk_after_report(60), 0, 61) == "done at 1h00"
-  expect standing(desk_after_report(61), 0, 62) == "done late, at 1h01"
-  expect standing(desk_after_report(15), 1, 120) == "open"
-  expect standing(desk_after_report(15), 1, 121) == "OVERDUE"
+  expect standing(desk_after_report(60), 0, 61, outlook) == "done at 1h00"
+  expect standing(desk_after_report(61), 0, 62, outlook) == "done late, at 1h01"
+  expect standing(desk_after_report(15), 1, 120, outlook).starts_with("ENDANGERED")
+  expect standing(desk_after_report(15), 1, 121, outlook) == "OVERDUE"
+}
+
+test "an order that isn't due until after the campaign is left unfinished" {
+  book = orders.parse("order a 1 9 A\nmap\na")
+  desk = Planner(book, Timetable { passes: [], contacts: [], end: 60 }, 0)
+  expect standing(desk, 0, 59, outlook) == "on track (on time in 4/4)"
+  expect standing(desk, 0, 60, outlook) == "UNFINISHED"
 }

@@ -9,11 +9,13 @@ import ./orders { Book }
 import ./simulation { Campaign, Climate, Simulation }
 import ./timetable { Fleet }
 import ./bulletin
+import ./forecast
 import ./summary
 
 const valley: [u8] = embed "../orders/valley.txt"
 
 type Satellites = Int where 1 <= it <= 100
+type Rehearsals = Int where 1 <= it <= 1000
 type Interval = Int where 1 <= it <= max_hours
 type ContactMinutes = Int where 1 <= it <= hour
 
@@ -22,7 +24,7 @@ data Options {
   file: cli.File?,                      // the orders, in place of the built-in valley
   seed: Int = 1,                        // chooses the orbits, the clouds and the faults
   hours: Hours = 72,                    // how long the campaign runs
-  satellites: Satellites = 4,           // how many there are
+  satellites: Satellites = 5,           // how many there are
   clouds: Percent = 40,                 // percent of the ground that's under cloud
   contact_every: Interval = 4,          // hours between a satellite's contacts
   contact_minutes: ContactMinutes = 5,  // how long a contact lasts
@@ -33,6 +35,7 @@ data Options {
   max_delay: Interval = 10,             // most hours that a late or repeated message takes
   patience: Hours = 4,                  // hours to wait for a report before passing its strip on
   every: Interval = 12,                 // hours between bulletins
+  rehearsals: Rehearsals = 20,          // trial runs behind each bulletin's forecast
 }
 
 Options is cli.Cli { file as "ORDERS" }
@@ -64,18 +67,24 @@ fn read_orders(file: cli.File?) -> Book {
   orders.parse(if file is some(named) { io.read_text(named.path()) } else { valley.utf8_lossy() })
 }
 
+fn print_bulletin(world: Simulation, options: Options) {
+  climate = options.campaign().climate
+  outlook = forecast.make(world.desk, world.now, climate, options.rehearsals, options.seed)
+  Console.print(bulletin.write(world.desk, world.now, outlook))
+}
+
 fn run(take book: Book, options: Options) {
   var world = Simulation(book, options.campaign())
   Console.print("{bulletin.legend}\n")
   while not world.is_over() {
     if world.now % (options.every * hour) == 0 and not world.desk.ledger.is_complete() {
-      Console.print(bulletin.write(world.desk, world.now))
+      print_bulletin(world, options)
     }
 
     _ = world.step()
   }
 
-  Console.print(bulletin.write(world.desk, world.now))
+  print_bulletin(world, options)
   Console.print(summary.write(world.desk, world.links))
 }
 

@@ -28,17 +28,42 @@ pub type Simulation {
   pub readonly satellites: List<Satellite>,
   pub readonly links: List<Link>,  // one for each satellite
   pub readonly sky: Sky,
-  next_pass: PassId = 0,
+  next_pass: PassId,
 }
 
 pub fn Simulation.new(take book: Book, campaign: Campaign) -> Simulation {
   Campaign { fleet, climate, patience, end, seed } = campaign
   var rng = random.new(seed)
   schedule = timetable.generate(fleet, book.columns, book.rows, end, fresh_seed(edit rng))
+  Simulation.around(Planner(book, schedule, patience), 0, climate, edit rng)
+}
+
+// Makes up a world that fits what the desk knows at this time. The satellites hold just the strips
+// that they're known to have accepted, and the passes that haven't reported are flown afresh.
+pub fn Simulation.around(
+  take desk: Planner,
+  now: Minute,
+  climate: Climate,
+  edit rng: random.Rng,
+) -> Simulation {
   sky = Sky { cover: climate.clouds, seed: fresh_seed(edit rng) }
-  links = schedule.contacts.map(contacts => Link(contacts, climate.faults, fresh_seed(edit rng)))
-  satellites = List.filled(fleet.satellites, Satellite())
-  Simulation { now: 0, desk: Planner(book, schedule, patience), satellites, links, sky }
+  links =
+    desk.timetable.contacts.map(contacts => Link(contacts, climate.faults, fresh_seed(edit rng)))
+  var satellites = List.filled(links.size, Satellite())
+  for id, pass in desk.timetable.passes {
+    booking = desk.bookings[id]
+    edit satellite = satellites[pass.satellite]
+    if booking.stage is :accepted(strip) {
+      _ = satellite.receive(Uplink { pass: id, command: :capture(booking.revision, strip) })
+    }
+
+    if pass.at < now and booking.stage is not :reported {
+      _ = satellite.fly(id, cell => sky.is_clear(cell, pass.at))
+    }
+  }
+
+  next_pass = desk.timetable.passes.partition_point(pass => pass.at < now)
+  Simulation { now, desk, satellites, links, sky, next_pass }
 }
 
 pub fn Simulation.is_over(self) -> Bool { @now >= @desk.timetable.end }
