@@ -10,6 +10,7 @@ import ./simulation { Campaign, Climate, Simulation }
 import ./timetable { Fleet }
 import ./bulletin
 import ./forecast
+import ./journal
 import ./summary
 
 const valley: [u8] = embed "../orders/valley.txt"
@@ -36,6 +37,7 @@ data Options {
   patience: Hours = 4,                  // hours to wait for a report before passing its strip on
   every: Interval = 12,                 // hours between bulletins
   rehearsals: Rehearsals = 20,          // trial runs behind each bulletin's forecast
+  log: Bool,                            // print every message and every pass too
 }
 
 Options is cli.Cli { file as "ORDERS" }
@@ -81,7 +83,12 @@ fn run(take book: Book, options: Options) {
       print_bulletin(world, options)
     }
 
-    _ = world.step()
+    now = world.now
+    for event in world.step() {
+      if options.log {
+        Console.print(journal.line(event, now, world.desk.timetable))
+      }
+    }
   }
 
   print_bulletin(world, options)

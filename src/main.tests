@@ -61,3 +61,19 @@ test "a run ends with an account of its effort" with scenarios {
     expect output.contains(" 0  took one in spite of a cancellation\n")
   })
 }
+
+test "the log follows a strip from request to receipt" with scenarios {
+  with_tool(() => {
+    calm = "--clouds 0 --loss 0 --outages 0 --late 0 --echoes 0"
+    output = run_command("plot {calm} --satellites 1 --log").stdout
+    expect output.lines().filter(line => line.contains(" pass 0: ")).join("\n") == """
+      0h45 satellite 0 pass 0: desk sends capture #1 of columns 1-2, rows 0-1
+      0h45 satellite 0 pass 0: satellite hears capture #1 of columns 1-2, rows 0-1
+      0h46 satellite 0 pass 0: desk hears accepted #1
+      1h43 satellite 0 pass 0: flown: columns 1-2, rows 0-1, with 4 of 4 cells clear
+      4h45 satellite 0 pass 0: desk hears report of columns 1-2, rows 0-1, with 4 of 4 cells clear
+      4h45 satellite 0 pass 0: desk sends receipt
+      4h45 satellite 0 pass 0: satellite hears receipt
+      """
+  })
+}
