@@ -10,6 +10,10 @@ pub fn Strip.has(self, cell: Cell) -> Bool {
   @west <= cell.column < @east and @north <= cell.row < @south
 }
 
+pub fn Strip.shares_columns(self, other: Strip) -> Bool {
+  @west < other.east and other.west < @east
+}
+
 pub fn Strip.cells(self) -> List<Cell> {
   claim every cell: Cell { result.has(cell) == @has(cell) }
 

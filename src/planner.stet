@@ -21,8 +21,10 @@ pub type Planner {
   pub readonly bookings: List<Booking>,
   pub readonly archive: Map<PassId, Filed> = Map(),
   receipts_due: Set<PassId> = Set(),
+  in_hand: Set<PassId> = Set(),  // given a strip and not yet reported, so it may hold cells
 }
   claim @bookings.size == @timetable.passes.size
+  claim every pass, booking in @bookings { booking.wanted() is none or @in_hand.has(pass) }
 
 pub fn Planner.new(take book: Book, take timetable: Timetable, patience: Minute) -> Planner {
   claim result.ledger.delivered.is_empty()
@@ -33,7 +35,7 @@ pub fn Planner.new(take book: Book, take timetable: Timetable, patience: Minute)
 
 // Returns the strip that this pass keeps other passes away from. A request that's still
 // unacknowledged when its pass comes was probably lost, so the desk doesn't wait for its report.
-pub fn Planner.held_by(self, pass: PassId, now: Minute) -> Strip? {
+fn Planner.held_by(self, pass: PassId, now: Minute) -> Strip? {
   flies_at = @timetable.passes[pass].at
   match @bookings[pass].stage {
     :requested(strip) if now < flies_at => strip
@@ -62,13 +64,26 @@ spec fn outstanding_value(desk: Planner, pass: PassId, cell: Cell, now: Minute) 
 
 fn Planner.held_by_others(self, pass: PassId, now: Minute) -> List<Strip> {
   claim every cell: Cell {
-    result.any(strip => strip.has(cell))
-      == any other in 0..@bookings.size { other != pass and is_left_to(self, other, cell, now) }
+    if @timetable.passes[pass].reach.band().has(cell) {
+      result.any(strip => strip.has(cell))
+        == any other in 0..@bookings.size { other != pass and is_left_to(self, other, cell, now) }
+    }
   }
 
+  band = @timetable.passes[pass].reach.band()
   var strips = List<Strip>()
-  for other in 0..@bookings.size {
-    if other != pass and @held_by(other, now) is some(strip) { strips.push(strip) }
+  for other in @in_hand {
+    invariant every cell: Cell {
+      if band.has(cell) {
+        strips.any(strip => strip.has(cell)) == any seen in 0..@bookings.size {
+          seen != pass and not _rest.has(seen) and is_left_to(self, seen, cell, now)
+        }
+      }
+    }
+
+    if other != pass and @held_by(other, now) is some(strip) and strip.shares_columns(band) {
+      strips.push(strip)
+    }
   }
 
   strips
@@ -143,8 +158,8 @@ fn Planner.reviewed(self, pass: PassId, now: Minute) -> Booking {
 fn Planner.passes_to_plan(self, satellite: Size, now: Minute) -> List<PassId> {
   horizon = now + 2 * @timetable.contacts[satellite].period
   var passes = List<PassId>()
-  for id, pass in @timetable.passes {
-    if pass.satellite == satellite and now < pass.at <= horizon { passes.push(id) }
+  for id in @timetable.first_pass_from(now + 1)..@timetable.first_pass_from(horizon + 1) {
+    if @timetable.passes[id].satellite == satellite { passes.push(id) }
   }
 
   passes
@@ -167,6 +182,7 @@ pub fn Planner.contact(edit self, satellite: Size, now: Minute) -> List<Uplink> 
   var messages = List<Uplink>()
   for pass in @passes_to_plan(satellite, now) {
     @bookings[pass] = @reviewed(pass, now)
+    if @bookings[pass].wanted() is not none { @in_hand.add(pass) }
     if @bookings[pass].unacknowledged() is some(command) { messages.push(Uplink { pass, command }) }
   }
 
@@ -201,6 +217,7 @@ pub fn Planner.receive(edit self, message: Downlink, now: Minute) {
 
   if message.reply is :report(report) {
     @receipts_due.add(message.pass)
+    @in_hand.swap_remove(message.pass)
     booking = @bookings[message.pass]
     if booking.stage is not :reported and report is some(picture) {
       @ledger.confirm(picture, now)

@@ -62,7 +62,7 @@ pub fn Simulation.around(
     }
   }
 
-  next_pass = desk.timetable.passes.partition_point(pass => pass.at < now)
+  next_pass = desk.timetable.first_pass_from(now)
   Simulation { now, desk, satellites, links, sky, next_pass }
 }
 

@@ -23,6 +23,11 @@ pub data Timetable {
   end: Minute,
 }
 
+// Returns the position of the first pass that isn't before this time, or else the number of passes.
+pub fn Timetable.first_pass_from(self, time: Minute) -> Size {
+  @passes.partition_point(pass => pass.at < time)
+}
+
 pub data Fleet { satellites: Size, contact_period: Minute, contact_length: Minute }
 
 // The fleet takes these in turn, so a remainder has to be recut to suit the next satellite.
