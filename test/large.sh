@@ -1,0 +1,24 @@
+#!/bin/sh
+# Runs the built program, $PROGRAM, at the ends of its options' ranges and on a large map.
+set -eu
+
+"$PROGRAM" --hours 8760 > out
+grep -qF '8760h00: 290 of 290 cells delivered' out
+
+"$PROGRAM" --satellites 100 --contact-every 1 --contact-minutes 60 --rehearsals 1 --hours 12 > out
+grep -qF '12h00: 290 of 290 cells delivered' out
+
+"$PROGRAM" --hours 0 --rehearsals 1000 --seed -9223372036854775808 > out
+grep -qF '0h00: 0 of 290 cells delivered' out
+
+"$PROGRAM" --late 100 --echoes 100 --max-delay 8760 --patience 8760 --contact-every 8760 > out
+grep -qF '72h00: 0 of 290 cells delivered' out
+
+# One order of 100 by 100 cells, each of the greatest value.
+awk 'BEGIN {
+  print "order a 4294967295 8760 Everything\nmap"
+  for (column = 0; column < 100; column++) line = line "a"
+  for (row = 0; row < 100; row++) print line
+}' > large
+"$PROGRAM" large --satellites 20 --hours 600 --every 300 --rehearsals 1 > out
+grep -qF '600h00: 10000 of 10000 cells delivered' out
