@@ -18,3 +18,21 @@
 5. A satellite's commands change only while it's in contact.
 6. No cell is forgotten: one that was cloudy, or whose picture stays unconfirmed, is offered to
    later passes.
+
+## Other rules
+- A strip is a rectangle as wide as its satellite's swath. Of equally valuable strips, the shortest
+  wins, then the westernmost, then the northernmost. A pass with nothing of value in reach is idle.
+- In each minute of a satellite's contact, the desk reviews its passes over the next two contact
+  periods, earliest first, and repeats any command that isn't acknowledged.
+- An accepted strip holds its cells until `--patience` hours after its pass. One that was never
+  acknowledged holds them only until its pass.
+- A strip is canceled when it's worth nothing, or when another is worth at least twice as much and
+  there's a later minute of contact before the pass.
+- A picture counts even if its report is late, or it was taken in spite of a cancellation.
+- An order is on time if its last cell is confirmed by its due time, whenever it was pictured.
+- An order is endangered if at least a quarter of the rehearsals miss it. A rehearsal stops when the
+  campaign does, even for an order that's due later.
+- A duplicate is a reported clear look at an ordered cell that an earlier reported pass saw clear.
+- Once every cell is delivered, only the closing bulletin is printed.
+- A cell belongs to one order at most, and there are at most 26 orders, one for each letter.
+- Nodes don't crash or lie, and their clocks agree.
