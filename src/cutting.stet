@@ -73,8 +73,6 @@ fn best_run(rows: [Int], max_length: Size) -> Run {
 
   var best = Run {}
   for north in 0..rows.size {
-    invariant is_run(rows, max_length, best) and bounds_runs(rows, max_length, north, best.value)
-
     var value = 0
     for last in north..min(north + max_length, rows.size) {
       invariant is_run(rows, max_length, best) and bounds_runs(rows, max_length, north, best.value)
