@@ -71,5 +71,5 @@ option or a file that it can't read.
 An independent auditor watches whole campaigns, with generated weather, faults and fleets, and
 checks each event against rules 1 to 5 in NOTES.md, including that reported cells really were
 clear. Example tests cover passing on cloudy and unconfirmed cells, finishing the orders on a rough
-network, when to cancel, the forecast, the tally of effort, reading orders, and all that's printed.
+network, when to cancel, the forecast, the tally of effort, reading orders, and the bulletins.
 Indexes and overflow are checked at run time where the compiler hasn't ruled them out.
