@@ -1,7 +1,7 @@
 // An auditor for whole campaigns. It keeps its own records, from the events and the sky, and judges
 // the nodes by the rules in NOTES.md. It must not call the code that it judges.
 import ./grid { Cell, Picture, Reach, Strip }
-import ./messages { Downlink, PassId, Uplink }
+import ./messages { Command, Downlink, PassId, Uplink }
 import ./minutes { Minute }
 import ./orders { Book }
 import ./simulation { Campaign, Event, Simulation }
@@ -16,24 +16,46 @@ pub data Request {
 
 pub data Auditor {
   requests: Map<PassId, Request> = Map(),  // not yet reported, nor canceled with an acknowledgment
+  strips_given: Map<PassId, Int> = Map(),
+  receipts_owed: Set<PassId> = Set(),
   taken: Map<PassId, Picture> = Map(),
   confirmed: Map<Cell, Minute> = Map(),
   reassigned: Int = 0,
   taken_in_spite_of_canceling: Int = 0,
 }
 
-fn Auditor.value(self, world: Simulation, strip: Strip, now: Minute) -> Int {
-  strip.cells().sum(cell => {
-    is_held = @requests.any((pass, request) => {
+fn is_in_contact(world: Simulation, satellite: Size, now: Minute) -> Bool {
+  contacts = world.desk.timetable.contacts[satellite]
+  (now - contacts.first).floor_mod(contacts.period) < contacts.length
+}
+
+fn has_contact(world: Simulation, satellite: Size, from: Minute, until: Minute) -> Bool {
+  for minute in from..until {
+    if is_in_contact(world, satellite, minute) { return true }
+  }
+
+  false
+}
+
+// Returns each cell that's worth a picture by this pass, with its value.
+fn Auditor.outstanding(self, world: Simulation, pass: PassId, now: Minute) -> List<(Cell, Int)> {
+  book = world.desk.ledger.book
+  book.owners.filter_map((cell, owner) => {
+    if @confirmed.has(cell) { return none }
+    is_held = @requests.any((other, request) => {
       wait = if request.is_accepted { world.desk.patience } else { 0 }
-      request.strip.has(cell)
+      other != pass
+        and request.strip.has(cell)
         and not request.is_canceling
-        and now < world.desk.timetable.passes[pass].at + wait
+        and now < world.desk.timetable.passes[other].at + wait
     })
 
-    value = Int(world.desk.ledger.book.order_at(cell)?.value else 0)
-    if is_held or @confirmed.has(cell) { 0 } else { value }
+    if is_held { none } else { (cell, Int(book.orders[owner].value)) }
   })
+}
+
+fn value_of(strip: Strip, outstanding: [(Cell, Int)]) -> Int {
+  outstanding.sum(((cell, value)) => if strip.has(cell) { value } else { 0 })
 }
 
 fn every_strip(reach: Reach) -> List<Strip> {
@@ -49,20 +71,60 @@ fn every_strip(reach: Reach) -> List<Strip> {
   strips
 }
 
-fn Auditor.watch_command(edit self, world: Simulation, message: Uplink, now: Minute) {
-  match message.command {
-    :capture(revision, strip) => if @requests.get(message.pass) is some(request) {
-      expect request == Request { revision, strip }  // It's only a repeat. This is rule 4.
-    } else {
-      choices = every_strip(world.desk.timetable.passes[message.pass].reach)
-      expect choices.has(strip)
-      expect @value(world, strip, now) == choices.map(other => @value(world, other, now)).max()
-      @requests[message.pass] = Request { revision, strip }
-      if revision > 1 { @reassigned += 1 }
-    }
-    :cancel(_) => @requests[message.pass].is_canceling = true
-    :receipt => {}
+// Returns none if no strip is worth anything.
+fn best_strip(reach: Reach, outstanding: [(Cell, Int)]) -> Strip? {
+  if outstanding.is_empty() { return none }
+  strip = try every_strip(reach).min_by(strip => {
+    (-value_of(strip, outstanding), strip.south - strip.north, strip.west, strip.north)
+  })
+
+  if value_of(strip, outstanding) > 0 { strip } else { none }
+}
+
+// Gives a pass its turn, and returns the command that the desk has to send it.
+fn Auditor.review(edit self, world: Simulation, id: PassId, now: Minute) -> Command? {
+  pass = world.desk.timetable.passes[id]
+  outstanding = @outstanding(world, id, now)
+  best = best_strip(pass.reach, outstanding)
+  edit request = @requests.get(id) else {
+    strip = try best
+    @strips_given.increment(id)
+    revision = @strips_given[id]
+    @requests[id] = Request { revision, strip }
+    if revision > 1 { @reassigned += 1 }
+    return :capture(revision, strip)
   }
+
+  value = value_of(request.strip, outstanding)
+  is_outdone = best is some(other) and value_of(other, outstanding) >= 2 * value
+  if value == 0 or is_outdone and has_contact(world, pass.satellite, now + 1, pass.at) {
+    request.is_canceling = true
+  }
+
+  if request.is_canceling { return :cancel(request.revision) }
+  if request.is_accepted { none } else { :capture(request.revision, request.strip) }
+}
+
+// Works out all that the desk has to send in this minute. So a pass that's wrongly left idle, or a
+// command that goes unsent, fails the audit just as a wrong strip does.
+fn Auditor.watch_commands(edit self, world: Simulation, sent: [Uplink], now: Minute) {
+  schedule = world.desk.timetable
+  var commands = List<Uplink>(), receipts = List<PassId>()
+  for satellite, contacts in schedule.contacts {
+    if not is_in_contact(world, satellite, now) { continue }
+    for id, pass in schedule.passes {
+      if pass.satellite != satellite { continue }
+      if now < pass.at <= now + 2 * contacts.period and @review(world, id, now) is some(command) {
+        commands.push(Uplink { pass: id, command })
+      }
+
+      if @receipts_owed.swap_remove(id) { receipts.push(id) }
+    }
+  }
+
+  expect sent.filter(message => message.command is not :receipt) == commands
+  expect sent.filter(message => message.command is :receipt).map(message => message.pass).sorted()
+    == receipts.sorted()
 }
 
 fn Auditor.watch_reply(edit self, world: Simulation, message: Downlink, now: Minute) {
@@ -75,6 +137,7 @@ fn Auditor.watch_reply(edit self, world: Simulation, message: Downlink, now: Min
     :report(report) => {
       expect report == @taken.get(message.pass)
       _ = @requests.swap_remove(message.pass)
+      @receipts_owed.add(message.pass)
       picture = report else return
       for cell in picture.clear {
         if world.desk.ledger.book.owners.has(cell) { _ = @confirmed.get_or_insert(cell, now) }
@@ -94,12 +157,9 @@ fn Auditor.watch(edit self, world: Simulation, event: Event, now: Minute) {
       @taken[pass] = picture
     }
     :flew(_, none) => {}
-    :desk_sent(message) => @watch_command(world, message, now)
+    :desk_sent(_) => {}  // These are judged together, at the end of the minute.
     :desk_heard(message) => @watch_reply(world, message, now)
-    :satellite_heard(message) => {
-      contacts = world.desk.timetable.contacts[passes[message.pass].satellite]
-      expect (now - contacts.first).floor_mod(contacts.period) < contacts.length
-    }
+    :satellite_heard(message) => expect is_in_contact(world, passes[message.pass].satellite, now)
   }
 }
 
@@ -109,6 +169,8 @@ pub fn audit(book: Book, campaign: Campaign) -> (Simulation, Auditor) {
     now = world.now
     events = world.step()
     for event in events { auditor.watch(world, event, now) }
+    sent = events.filter_map(event => if event is :desk_sent(message) { message } else { none })
+    auditor.watch_commands(world, sent, now)
     if not events.is_empty() { expect world.desk.ledger.delivered == auditor.confirmed }
   }
 

@@ -120,3 +120,13 @@ test "a strip with some value left is given up only for twice as much, and in go
   var desk = after_late_report(2, cheap_value)
   expect desk.commands(2, now).has(:cancel(1)) == is_canceled
 }
+
+test "a pass is sent its commands, however often it has been given new work" {
+  var desk = new_desk()
+  for revision in 1..=20 {
+    expect desk.commands(0, revision) == [:capture(revision, dear)]
+    desk.bookings[0].cancel()
+    expect desk.commands(0, revision) == [:cancel(revision)]
+    desk.hear(0, :canceled(revision), revision)
+  }
+}
