@@ -78,7 +78,7 @@ pub fn Link.new(contacts: Contacts, faults: Faults, seed: Int) -> Link {
 
 // Returns none between contacts.
 pub fn Link.condition(self, now: Minute) -> Condition? {
-  claim (result is not none) == @contacts.is_open(now)
+  claim (result is not none) == @contacts.includes(now)
 
   if not @contacts.is_open(now) { return none }
   var rng = chance.source(@seed, [(now - @contacts.first).floor_div(@contacts.period)])
@@ -98,7 +98,7 @@ pub fn Link.send_down(edit self, message: Downlink, now: Minute) {
 
 // A stray command waits on the ground for the next contact that works.
 pub fn Link.arrivals_at_satellite(edit self, now: Minute) -> List<Uplink> {
-  claim if not (old @contacts).is_open(now) { result.is_empty() }
+  claim if not (old @contacts).includes(now) { result.is_empty() }
 
   if @condition(now) is some(:working(_)) { @up.arrivals(now) } else { [] }
 }

@@ -154,8 +154,24 @@ fn Planner.reviewed(self, pass: PassId, now: Minute) -> Booking {
   booking
 }
 
+// Says that this is one of the satellite's passes over the next two contact periods.
+spec fn is_coming(schedule: Timetable, pass: Int, satellite: Size, now: Minute) -> Bool {
+  0 <= pass < schedule.passes.size
+    and schedule.passes[pass].satellite == satellite
+    and satellite < schedule.contacts.size
+    and now < schedule.passes[pass].at <= now + 2 * schedule.contacts[satellite].period
+}
+
 // The desk plans two contacts ahead, so that it has a second chance if the first fails.
 fn Planner.passes_to_plan(self, satellite: Size, now: Minute) -> List<PassId> {
+  claim every pass: PassId {
+    result.has(pass) == is_coming(@timetable, pass, satellite, now)
+  }
+
+  claim every at in 0..result.size {
+    every before in 0..at { result[before] < result[at] }
+  }
+
   horizon = now + 2 * @timetable.contacts[satellite].period
   var passes = List<PassId>()
   for id in @timetable.first_pass_from(now + 1)..@timetable.first_pass_from(horizon + 1) {

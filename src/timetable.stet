@@ -9,22 +9,36 @@ pub data Pass { satellite: Size, at: Minute, reach: Reach }
 // A satellite is in contact for `length` minutes from `first`, and again after each `period`.
 pub data Contacts { first: Minute, period: Minute, length: Minute } where 1 <= length <= period
 
-pub fn Contacts.is_open(self, now: Minute) -> Bool { @next(now) == now }
+pub spec fn Contacts.includes(self, minute: Int) -> Bool {
+  (minute - @first).floor_mod(@period) < @length
+}
+
+pub fn Contacts.is_open(self, now: Minute) -> Bool {
+  claim result == @includes(now)
+
+  @next(now) == now
+}
 
 // Returns the earliest minute of contact that isn't before `from`.
 pub fn Contacts.next(self, from: Minute) -> Minute {
+  claim result >= from and @includes(result)
+  claim every minute in from..result { not @includes(minute) }
+
   since_opening = (from - @first).floor_mod(@period)
   if since_opening < @length { from } else { from - since_opening + @period }
 }
 
 pub data Timetable {
-  passes: List<Pass>,        // in order of time
+  passes: List<Pass>,
   contacts: List<Contacts>,  // one for each satellite
   end: Minute,
-}
+} where passes.map(pass => pass.at).is_sorted()
 
 // Returns the position of the first pass that isn't before this time, or else the number of passes.
 pub fn Timetable.first_pass_from(self, time: Minute) -> Size {
+  claim result <= @passes.size
+  claim every id, pass in @passes { (id >= result) == (pass.at >= time) }
+
   @passes.partition_point(pass => pass.at < time)
 }
 
