@@ -25,6 +25,7 @@ pub type Planner {
 }
   claim @bookings.size == @timetable.passes.size
   claim every pass, booking in @bookings { booking.wanted() is none or @in_hand.has(pass) }
+  claim every pass in @receipts_due { pass < @bookings.size and @bookings[pass].stage is :reported }
 
 pub fn Planner.new(take book: Book, take timetable: Timetable, patience: Minute) -> Planner {
   claim result.ledger.delivered.is_empty()
@@ -181,6 +182,24 @@ fn Planner.passes_to_plan(self, satellite: Size, now: Minute) -> List<PassId> {
   passes
 }
 
+spec fn is_sent(pass: PassId, booking: Booking, messages: [Uplink]) -> Bool {
+  match booking.stage {
+    :requested(strip) => messages.has(Uplink { pass, command: :capture(booking.revision, strip) })
+    :canceling(_) => messages.has(Uplink { pass, command: :cancel(booking.revision) })
+    :free | :accepted(_) | :reported => true
+  }
+}
+
+spec fn may_send(desk: Planner, satellite: Size, message: Uplink) -> Bool {
+  pass = desk.timetable.passes.get(message.pass) else return false
+  booking = desk.bookings[message.pass]
+  pass.satellite == satellite and match message.command {
+    :capture(revision, strip) => revision == booking.revision and booking.stage == :requested(strip)
+    :cancel(revision) => revision == booking.revision and booking.stage is :canceling(_)
+    :receipt => booking.stage is :reported
+  }
+}
+
 // Plans a satellite's coming passes, earliest first, and returns what to send it in this minute of
 // contact.
 pub fn Planner.contact(edit self, satellite: Size, now: Minute) -> List<Uplink> {
@@ -195,8 +214,28 @@ pub fn Planner.contact(edit self, satellite: Size, now: Minute) -> List<Uplink> 
     }
   }
 
+  // Only this satellite's coming passes are planned.
+  claim every pass, booking in old @bookings {
+    is_coming(@timetable, pass, satellite, now) or @bookings[pass] == booking
+  }
+
+  // Each of them is sent its strip or its cancellation, until that's acknowledged.
+  claim every pass: PassId {
+    if is_coming(@timetable, pass, satellite, now) { is_sent(pass, @bookings[pass], result) }
+  }
+
+  // Nothing is sent but what's booked, and nothing about another satellite's pass.
+  claim every message in result { may_send(self, satellite, message) }
+
   var messages = List<Uplink>()
-  for pass in @passes_to_plan(satellite, now) {
+  coming = @passes_to_plan(satellite, now)
+  for turn, pass in coming {
+    invariant every message in messages {
+      may_send(self, satellite, message) and coming[..turn].has(message.pass)
+    }
+
+    invariant every done in coming[..turn] { is_sent(done, @bookings[done], messages) }
+
     @bookings[pass] = @reviewed(pass, now)
     if @bookings[pass].wanted() is not none { @in_hand.add(pass) }
     if @bookings[pass].unacknowledged() is some(command) { messages.push(Uplink { pass, command }) }
