@@ -1,12 +1,13 @@
 // The rules that the tasking desk follows. It knows the orders and the timetable, and learns all
 // else from the satellites' replies.
 import ./booking { Booking }
-import ./cutting { Worth, add_up, best_cut, is_barren, is_best }
+import ./cutting { Worth, add_up, best_cut }
 import ./grid { Cell, Picture, Strip }
 import ./ledger { Ledger, credits }
 import ./messages { Downlink, PassId, Uplink }
 import ./minutes { Minute }
 import ./orders { Book }
+import ./situation { Situation, strips_agree }
 import ./timetable { Pass, Timetable }
 
 // A picture that has been reported, and how it came to be taken.
@@ -45,29 +46,20 @@ fn Planner.held_by(self, pass: PassId, now: Minute) -> Strip? {
   }
 }
 
-spec fn is_left_to(desk: Planner, other: Int, cell: Cell, now: Minute) -> Bool {
-  match desk.bookings[other].stage {
-    :requested(strip) => strip.has(cell) and now < desk.timetable.passes[other].at
-    :accepted(strip) => strip.has(cell) and now < desk.timetable.passes[other].at + desk.patience
-    else => false
+spec fn Planner.situation(self, now: Minute) -> Situation {
+  Situation {
+    timetable: @timetable,
+    patience: @patience,
+    ledger: @ledger,
+    bookings: @bookings,
+    now,
   }
-}
-
-// What a picture of this cell by this pass is worth at this time.
-spec fn outstanding_value(desk: Planner, pass: PassId, cell: Cell, now: Minute) -> Int {
-  is_left_to_another = any other in 0..desk.bookings.size {
-    other != pass and is_left_to(desk, other, cell, now)
-  }
-
-  if is_left_to_another or desk.ledger.delivered.has(cell) { return 0 }
-  desk.ledger.book.order_at(cell)?.value else 0
 }
 
 fn Planner.held_by_others(self, pass: PassId, now: Minute) -> List<Strip> {
   claim every cell: Cell {
     if @timetable.passes[pass].reach.band().has(cell) {
-      result.any(strip => strip.has(cell))
-        == any other in 0..@bookings.size { other != pass and is_left_to(self, other, cell, now) }
+      result.any(strip => strip.has(cell)) == @situation(now).is_held_by_another(pass, cell)
     }
   }
 
@@ -77,7 +69,7 @@ fn Planner.held_by_others(self, pass: PassId, now: Minute) -> List<Strip> {
     invariant every cell: Cell {
       if band.has(cell) {
         strips.any(strip => strip.has(cell)) == any seen in 0..@bookings.size {
-          seen != pass and not _rest.has(seen) and is_left_to(self, seen, cell, now)
+          seen != pass and not _rest.has(seen) and @situation(now).holds(seen, cell)
         }
       }
     }
@@ -92,11 +84,7 @@ fn Planner.held_by_others(self, pass: PassId, now: Minute) -> List<Strip> {
 
 // Returns the outstanding value of each cell within the pass's reach.
 fn Planner.outstanding(self, pass: PassId, now: Minute) -> Worth {
-  claim every cell: Cell {
-    if @timetable.passes[pass].reach.band().has(cell) {
-      (result.get(cell) else 0) == outstanding_value(self, pass, cell, now)
-    }
-  }
+  claim @situation(now).is_listed_in(pass, result)
 
   held = @held_by_others(pass, now)
   var worth = Worth()
@@ -104,7 +92,7 @@ fn Planner.outstanding(self, pass: PassId, now: Minute) -> Worth {
   for at, cell in cells {
     invariant every seen: Cell {
       (worth.get(seen) else 0)
-        == if cells[..at].has(seen) { outstanding_value(self, pass, seen, now) } else { 0 }
+        == if cells[..at].has(seen) { @situation(now).cell_value(pass, seen) } else { 0 }
     }
 
     order = @ledger.book.order_at(cell) else continue
@@ -129,23 +117,13 @@ fn Planner.should_cancel(self, pass: PassId, strip: Strip, now: Minute) -> Bool 
 
 // Returns what a pass's booking should become, now that its satellite is in contact.
 fn Planner.reviewed(self, pass: PassId, now: Minute) -> Booking {
-  // A free pass gets the best strip, and stays free only if no strip is worth anything.
-  claim if @bookings[pass].stage is :free {
-    match result.stage {
-      :requested(strip) => is_best(@outstanding(pass, now), @timetable.passes[pass].reach, strip)
-      :free => is_barren(@outstanding(pass, now), @timetable.passes[pass].reach)
-      else => false
-    }
-  }
-
-  // Any other pass keeps its strip, and can only begin to be canceled.
-  claim @bookings[pass].stage is :free
-    or result == @bookings[pass]
-    or @bookings[pass].wanted() is some(strip) and result.stage == :canceling(strip)
+  claim @situation(now).calls_for(pass, result)
 
   var booking = @bookings[pass]
   if booking.stage is :free {
-    if best_cut(@outstanding(pass, now), @timetable.passes[pass].reach) is some(cut) {
+    worth = @outstanding(pass, now)
+    proof strips_agree(@situation(now), pass, worth)
+    if best_cut(worth, @timetable.passes[pass].reach) is some(cut) {
       booking.assign(cut.strip, now)
     }
   } else if booking.wanted() is some(strip) and @should_cancel(pass, strip, now) {
@@ -182,6 +160,16 @@ fn Planner.passes_to_plan(self, satellite: Size, now: Minute) -> List<PassId> {
   passes
 }
 
+// Returns how things stand when a pass has its turn in a contact. The earlier passes have their new
+// bookings, and the rest are as they were at the start.
+spec fn at_turn_of(pass: Int, start: Situation, after: [Booking]) -> Situation {
+  bookings = range_list(0, start.bookings.size).map(other => {
+    if other < pass and other < after.size { after[other] } else { start.bookings[other] }
+  })
+
+  Situation { ..start, bookings }
+}
+
 spec fn is_sent(pass: PassId, booking: Booking, messages: [Uplink]) -> Bool {
   match booking.stage {
     :requested(strip) => messages.has(Uplink { pass, command: :capture(booking.revision, strip) })
@@ -214,12 +202,16 @@ pub fn Planner.contact(edit self, satellite: Size, now: Minute) -> List<Uplink> 
     }
   }
 
-  // Only this satellite's coming passes are planned.
+  // Each of this satellite's coming passes is reviewed in its turn, and no other pass is touched.
   claim every pass, booking in old @bookings {
-    is_coming(@timetable, pass, satellite, now) or @bookings[pass] == booking
+    if is_coming(@timetable, pass, satellite, now) {
+      at_turn_of(pass, (old self).situation(now), @bookings).calls_for(pass, @bookings[pass])
+    } else {
+      @bookings[pass] == booking
+    }
   }
 
-  // Each of them is sent its strip or its cancellation, until that's acknowledged.
+  // Each coming pass is sent its strip or its cancellation, until that's acknowledged.
   claim every pass: PassId {
     if is_coming(@timetable, pass, satellite, now) { is_sent(pass, @bookings[pass], result) }
   }
@@ -229,14 +221,29 @@ pub fn Planner.contact(edit self, satellite: Size, now: Minute) -> List<Uplink> 
 
   var messages = List<Uplink>()
   coming = @passes_to_plan(satellite, now)
+  spec start = @situation(now)
   for turn, pass in coming {
+    invariant every other in 0..@bookings.size {
+      coming[..turn].has(other) or @bookings[other] == start.bookings[other]
+    }
+
+    invariant every done in coming[..turn] {
+      at_turn_of(done, start, @bookings).calls_for(done, @bookings[done])
+    }
+
     invariant every message in messages {
       may_send(self, satellite, message) and coming[..turn].has(message.pass)
     }
 
     invariant every done in coming[..turn] { is_sent(done, @bookings[done], messages) }
 
+    spec before = @bookings
+    prove identical(at_turn_of(pass, start, before), @situation(now))
     @bookings[pass] = @reviewed(pass, now)
+    prove every done in 0..=pass {
+      identical(at_turn_of(done, start, @bookings), at_turn_of(done, start, before))
+    }
+
     if @bookings[pass].wanted() is not none { @in_hand.add(pass) }
     if @bookings[pass].unacknowledged() is some(command) { messages.push(Uplink { pass, command }) }
   }

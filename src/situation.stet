@@ -1,0 +1,100 @@
+// What the desk has to do with a pass, in the terms of NOTES.md. Only claims use this module. It
+// calls none of the planner's code, so that one slip can't change both.
+import ./booking { Booking }
+import ./cutting { Worth, row_value, strip_value }
+import ./grid { Cell, Strip }
+import ./ledger { Ledger }
+import ./messages { PassId }
+import ./minutes { Minute }
+import ./timetable { Timetable }
+
+// All that the desk knows as it reviews a pass.
+pub spec data Situation {
+  timetable: Timetable,
+  patience: Minute,
+  ledger: Ledger,
+  bookings: List<Booking>,
+  now: Minute,
+}
+
+// Says that this pass keeps other passes away from the cell.
+pub spec fn Situation.holds(self, pass: Int, cell: Cell) -> Bool {
+  booking = @bookings.get(pass) else return false
+  flight = @timetable.passes.get(pass) else return false
+  match booking.stage {
+    :requested(strip) => strip.has(cell) and @now < flight.at
+    :accepted(strip) => strip.has(cell) and @now < flight.at + @patience
+    :free | :canceling(_) | :reported => false
+  }
+}
+
+pub spec fn Situation.is_held_by_another(self, pass: PassId, cell: Cell) -> Bool {
+  any other in 0..@bookings.size { other != pass and @holds(other, cell) }
+}
+
+spec fn Situation.ordered_value(self, cell: Cell) -> Int {
+  owner = @ledger.book.owners.get(cell) else return 0
+  @ledger.book.orders.get(owner)?.value else 0
+}
+
+// What a picture of this cell by this pass is worth.
+pub spec fn Situation.cell_value(self, pass: PassId, cell: Cell) -> Int {
+  claim result >= 0
+
+  if @ledger.delivered.has(cell) or @is_held_by_another(pass, cell) { return 0 }
+  @ordered_value(cell)
+}
+
+spec fn Situation.value_along(self, pass: PassId, row: Int, west: Int, east: Int) -> Int {
+  range_list(west, east).sum(column => @cell_value(pass, Cell { column, row }))
+}
+
+pub spec fn Situation.value(self, pass: PassId, strip: Strip) -> Int {
+  range_list(strip.north, strip.south).sum(row => @value_along(pass, row, strip.west, strip.east))
+}
+
+pub spec fn Situation.can_reach(self, pass: PassId, strip: Strip) -> Bool {
+  @timetable.passes.get(pass) is some(flight) and flight.reach.allows(strip)
+}
+
+// Says that no strip within the pass's reach is worth more than this.
+pub spec fn Situation.has_none_above(self, pass: PassId, limit: Int) -> Bool {
+  every strip: Strip {
+    if @can_reach(pass, strip) { @value(pass, strip) <= limit }
+  }
+}
+
+// Says that `after` is what the pass's booking should become when the desk reviews it.
+pub spec fn Situation.calls_for(self, pass: PassId, after: Booking) -> Bool {
+  before = @bookings.get(pass) else return false
+  match before.stage {
+    // It gets the best strip, and stays free only if no strip is worth anything.
+    :free => match after.stage {
+      :requested(strip) => @can_reach(pass, strip)
+        and @value(pass, strip) > 0
+        and @has_none_above(pass, @value(pass, strip))
+      :free => @has_none_above(pass, 0)
+      else => false
+    }
+
+    // It keeps its strip, and can only begin to be canceled.
+    :requested(strip) | :accepted(strip) => after == before or after.stage == :canceling(strip)
+    :canceling(_) | :reported => after == before
+  }
+}
+
+// Says that `worth` has the value of each cell in the pass's band.
+pub spec fn Situation.is_listed_in(self, pass: PassId, worth: Worth) -> Bool {
+  @timetable.passes.get(pass) is some(flight) and every cell: Cell {
+    if flight.reach.band().has(cell) { (worth.get(cell) else 0) == @cell_value(pass, cell) }
+  }
+}
+
+pub proof fn strips_agree(situation: Situation, pass: PassId, worth: Worth) {
+  require situation.is_listed_in(pass, worth)
+  claim every strip: Strip {
+    if situation.can_reach(pass, strip) {
+      strip_value(worth, strip) == situation.value(pass, strip)
+    }
+  }
+}
