@@ -26,6 +26,9 @@ pub type Planner {
 }
   claim @bookings.size == @timetable.passes.size
   claim every pass, booking in @bookings { booking.wanted() is none or @in_hand.has(pass) }
+  claim every pass, booking in @bookings {
+    if booking.wanted() is some(strip) { @timetable.passes[pass].reach.allows(strip) }
+  }
   claim every pass in @receipts_due { pass < @bookings.size and @bookings[pass].stage is :reported }
 
 pub fn Planner.new(take book: Book, take timetable: Timetable, patience: Minute) -> Planner {
@@ -107,8 +110,12 @@ fn Planner.outstanding(self, pass: PassId, now: Minute) -> Worth {
 // something is given up only for one that's worth twice as much, and only if there's a later minute
 // of contact in which to send that one.
 fn Planner.should_cancel(self, pass: PassId, strip: Strip, now: Minute) -> Bool {
+  proved require @situation(now).can_reach(pass, strip)
+  claim result == @situation(now).should_give_up(pass, strip)
+
   Pass { satellite, at, reach } = @timetable.passes[pass]
   worth = @outstanding(pass, now)
+  proof strips_agree(@situation(now), pass, worth)
   value = add_up(worth, strip)
   if value == 0 { return true }
   if @timetable.contacts[satellite].next(now + 1) >= at { return false }

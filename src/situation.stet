@@ -64,6 +64,18 @@ pub spec fn Situation.has_none_above(self, pass: PassId, limit: Int) -> Bool {
   }
 }
 
+spec fn Situation.has_later_contact_before(self, pass: PassId) -> Bool {
+  flight = @timetable.passes.get(pass) else return false
+  contacts = @timetable.contacts.get(flight.satellite) else return false
+  any minute in @now + 1..flight.at { contacts.includes(minute) }
+}
+
+// Says that the strip is worth nothing, or that there's time to send one worth twice as much.
+pub spec fn Situation.should_give_up(self, pass: PassId, strip: Strip) -> Bool {
+  value = @value(pass, strip)
+  value == 0 or @has_later_contact_before(pass) and not @has_none_above(pass, 2 * value - 1)
+}
+
 // Says that `after` is what the pass's booking should become when the desk reviews it.
 pub spec fn Situation.calls_for(self, pass: PassId, after: Booking) -> Bool {
   before = @bookings.get(pass) else return false
@@ -73,12 +85,16 @@ pub spec fn Situation.calls_for(self, pass: PassId, after: Booking) -> Bool {
       :requested(strip) => @can_reach(pass, strip)
         and @value(pass, strip) > 0
         and @has_none_above(pass, @value(pass, strip))
+        and after.revision > before.revision
       :free => @has_none_above(pass, 0)
       else => false
     }
 
-    // It keeps its strip, and can only begin to be canceled.
-    :requested(strip) | :accepted(strip) => after == before or after.stage == :canceling(strip)
+    :requested(strip) | :accepted(strip) => if @should_give_up(pass, strip) {
+      after.stage == :canceling(strip) and after.revision == before.revision
+    } else {
+      after == before
+    }
     :canceling(_) | :reported => after == before
   }
 }
@@ -97,4 +113,45 @@ pub proof fn strips_agree(situation: Situation, pass: PassId, worth: Worth) {
       strip_value(worth, strip) == situation.value(pass, strip)
     }
   }
+}
+
+// No cell is forgotten. A pass is left idle only if each ordered cell that it could picture has
+// been delivered, or is booked for another pass whose report isn't overdue.
+pub proof fn idles_only_when_done(
+  situation: Situation,
+  pass: PassId,
+  after: Booking,
+  strip: Strip,
+  cell: Cell,
+) {
+  require situation.calls_for(pass, after) and after.stage is :free
+  require situation.can_reach(pass, strip) and strip.has(cell) and situation.ordered_value(cell) > 0
+  claim situation.ledger.delivered.has(cell) or any other, booking in situation.bookings {
+    booking.wanted() is some(booked)
+      and booked.has(cell)
+      and situation.timetable.passes.get(other) is some(flight)
+      and situation.now < flight.at + max(situation.patience, 0)
+  }
+
+  prove situation.value(pass, strip) <= 0
+  prove every row in strip.north..strip.south {
+    situation.value_along(pass, row, strip.west, strip.east) >= 0
+  }
+
+  term_is_at_most_sum(strip.north, strip.south, cell.row, row => {
+    situation.value_along(pass, row, strip.west, strip.east)
+  })
+
+  term_is_at_most_sum(strip.west, strip.east, cell.column, column => {
+    situation.cell_value(pass, Cell { column, row: cell.row })
+  })
+
+  prove situation.cell_value(pass, cell) == 0
+}
+
+proof fn term_is_at_most_sum(from: Int, until: Int, at: Int, term: fn(Int) -> Int) {
+  require from <= at < until, every index in from..until { term(index) >= 0 }
+  claim term(at) <= range_list(from, until).sum(term)
+
+  sum_without(range_list(from, until), at - from, term)
 }
