@@ -4,7 +4,7 @@ import ./booking { Booking }
 import ./cutting { Worth, add_up, best_cut }
 import ./grid { Cell, Picture, Strip }
 import ./ledger { Ledger, credits }
-import ./messages { Downlink, PassId, Uplink }
+import ./messages { Downlink, PassId, Reply, Uplink }
 import ./minutes { Minute }
 import ./orders { Book }
 import ./situation { Situation, strips_agree }
@@ -264,7 +264,18 @@ pub fn Planner.contact(edit self, satellite: Size, now: Minute) -> List<Uplink> 
   messages
 }
 
+spec fn heard(booking: Booking, reply: Reply) -> Booking {
+  var after = booking
+  after.hear(reply)
+  after
+}
+
 pub fn Planner.receive(edit self, message: Downlink, now: Minute) {
+  // The reply goes to its own pass's booking, and to no other.
+  claim every pass, booking in old @bookings {
+    @bookings[pass] == if pass == message.pass { heard(booking, message.reply) } else { booking }
+  }
+
   // Cells are delivered by the first report of their picture, and by nothing else.
   claim if message.reply is :report(some(picture))
       and (old @bookings)[message.pass].stage is not :reported {

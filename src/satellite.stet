@@ -1,24 +1,51 @@
 // The rules that a satellite follows. It plans nothing, and knows nothing of the orders or of the
 // other satellites.
 import ./grid { Cell, Picture }
-import ./messages { Downlink, PassId, Uplink }
+import ./messages { Command, Downlink, PassId, Reply, Uplink }
 import ./slot { Slot }
 
 pub type Satellite { pub readonly slots: Map<PassId, Slot> }
 
 pub fn Satellite.new() -> Satellite { Satellite { slots: Map() } }
 
+pub spec fn Satellite.slot(self, pass: PassId) -> Slot { @slots.get(pass) else Slot() }
+
+spec fn obeyed(slot: Slot, command: Command) -> (Slot, Reply?) {
+  var after = slot
+  reply = after.obey(command)
+  (after, reply)
+}
+
 pub fn Satellite.receive(edit self, message: Uplink) -> Downlink? {
+  // The command goes to its own pass's slot alone, and the reply names that pass.
+  claim (@slot(message.pass), result?.reply)
+    == obeyed((old self).slot(message.pass), message.command)
+  claim every pass: PassId { pass == message.pass or @slot(pass) == (old self).slot(pass) }
+  claim if result is some(answer) { answer.pass == message.pass }
+
   edit slot = @slots.get_or_insert(message.pass, Slot())
   Downlink { pass: message.pass, reply: try slot.obey(message.command) }
 }
 
 pub fn Satellite.fly(edit self, pass: PassId, is_clear: fn(Cell) -> Bool) -> Picture? {
+  // It pictures the strip that's loaded for this very pass, and leaves the others alone.
+  claim match (old self).slot(pass).contents {
+    :loaded(strip) => result?.strip == strip and @slot(pass).contents == :flown(result)
+    :empty => result is none and @slot(pass).contents == :flown(none)
+    :flown(_) | :handed_over => result is none and @slot(pass) == (old self).slot(pass)
+  }
+
+  claim every other: PassId { other == pass or @slot(other) == (old self).slot(other) }
+
   edit slot = @slots.get_or_insert(pass, Slot())
   slot.fly(is_clear)
 }
 
 // Returns what to send in each minute of contact: every report that has no receipt yet.
 pub fn Satellite.reports(self) -> List<Downlink> {
+  claim every message: Downlink {
+    result.has(message) == (@slot(message.pass).report() == message.reply)
+  }
+
   @slots.filter_map((pass, slot) => Downlink { pass, reply: try slot.report() })
 }
