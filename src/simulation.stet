@@ -9,6 +9,7 @@ import ./orders { Book }
 import ./planner { Planner }
 import ./satellite { Satellite }
 import ./sky { Sky }
+import ./slot { Slot }
 import ./timetable { Fleet }
 
 // The odds that the world is drawn from. The desk knows these, but not how they will fall.
@@ -30,6 +31,8 @@ pub type Simulation {
   pub readonly sky: Sky,
   next_pass: PassId,
 }
+  claim @satellites.size == @links.size == @desk.timetable.contacts.size
+  claim every index, link in @links { link.contacts == @desk.timetable.contacts[index] }
 
 pub fn Simulation.new(take book: Book, campaign: Campaign) -> Simulation {
   Campaign { fleet, climate, patience, end, seed } = campaign
@@ -68,8 +71,32 @@ pub fn Simulation.around(
 
 pub fn Simulation.is_over(self) -> Bool { @now >= @desk.timetable.end }
 
+// Says that a satellite's commands are as they were, though it may have flown some of its passes.
+spec fn has_only_flown(before: Satellite, after: Satellite) -> Bool {
+  every pass: PassId { is_same_or_flown(before.slot(pass), after.slot(pass)) }
+}
+
+spec fn is_same_or_flown(before: Slot, after: Slot) -> Bool {
+  after == before or match after.contents {
+    :flown(some(picture)) => before.contents == :loaded(picture.strip)
+    :flown(none) => before.contents is :empty
+    :empty | :loaded(_) | :handed_over => false
+  }
+}
+
 // Runs one minute, and returns what happened in it.
 pub fn Simulation.step(edit self) -> List<Event> {
+  // A satellite's commands change only while it's in contact.
+  claim every index, before in old @satellites {
+    (old @desk).timetable.contacts[index].includes(old @now)
+      or has_only_flown(before, @satellites[index])
+  }
+
+  // No delivery is ever taken back or counted again.
+  claim every cell, time in (old @desk).ledger.delivered {
+    @desk.ledger.delivered.get(cell) == time
+  }
+
   var events = List<Event>()
   @fly_passes(edit events)
   for satellite in 0..@satellites.size { @carry_replies(satellite, edit events) }
@@ -82,6 +109,8 @@ pub fn Simulation.step(edit self) -> List<Event> {
 }
 
 fn Simulation.fly_passes(edit self, edit events: List<Event>) {
+  claim every index, before in old @satellites { has_only_flown(before, @satellites[index]) }
+
   while @desk.timetable.passes.get(@next_pass) is some(pass) and pass.at <= @now {
     picture = @satellites[pass.satellite].fly(@next_pass, cell => @sky.is_clear(cell, pass.at))
     events.push(:flew(@next_pass, picture))
