@@ -14,12 +14,19 @@ pub data Request {
   is_canceling: Bool = false,
 }
 
+// What a satellite has heard about a pass that's still to be flown.
+pub data Load { revision: Size, strip: Strip? }
+
 pub data Auditor {
   requests: Map<PassId, Request> = Map(),  // not yet reported, nor canceled with an acknowledgment
   strips_given: Map<PassId, Int> = Map(),
   receipts_owed: Set<PassId> = Set(),
+  loads: Map<PassId, Load> = Map(),
+  awaiting_receipt: Set<PassId> = Set(),
   taken: Map<PassId, Picture> = Map(),
   confirmed: Map<Cell, Minute> = Map(),
+  commands_sent: Int = 0,
+  replies_sent: Int = 0,
   reassigned: Int = 0,
   taken_in_spite_of_canceling: Int = 0,
 }
@@ -125,6 +132,7 @@ fn Auditor.watch_commands(edit self, world: Simulation, sent: [Uplink], now: Min
   expect sent.filter(message => message.command is not :receipt) == commands
   expect sent.filter(message => message.command is :receipt).map(message => message.pass).sorted()
     == receipts.sorted()
+  @commands_sent += sent.size
 }
 
 fn Auditor.watch_reply(edit self, world: Simulation, message: Downlink, now: Minute) {
@@ -146,33 +154,72 @@ fn Auditor.watch_reply(edit self, world: Simulation, message: Downlink, now: Min
   }
 }
 
-fn Auditor.watch(edit self, world: Simulation, event: Event, now: Minute) {
-  passes = world.desk.timetable.passes
-  match event {
-    :flew(pass, some(picture)) => {
-      expect passes[pass].at == now and not @taken.has(pass)
-      expect picture.strip == @requests[pass].strip
-      expect picture.clear == picture.strip.cells().filter(cell => world.sky.is_clear(cell, now))
-      if @requests[pass].is_canceling { @taken_in_spite_of_canceling += 1 }
-      @taken[pass] = picture
-    }
-    :flew(_, none) => {}
-    :desk_sent(_) => {}  // These are judged together, at the end of the minute.
-    :desk_heard(message) => @watch_reply(world, message, now)
-    :satellite_heard(message) => expect is_in_contact(world, passes[message.pass].satellite, now)
+// Follows a command on board. A satellite answers each one, until the pass is flown.
+fn Auditor.watch_arrival(edit self, world: Simulation, message: Uplink, now: Minute) {
+  pass = world.desk.timetable.passes[message.pass]
+  expect is_in_contact(world, pass.satellite, now)
+  if pass.at <= now {
+    if message.command is :receipt { _ = @awaiting_receipt.swap_remove(message.pass) }
+    return
   }
+
+  @replies_sent += 1
+  edit load = @loads.get_or_insert(message.pass, Load { revision: 0, strip: none })
+  match message.command {
+    :capture(revision, strip) => if revision > load.revision { load = Load { revision, strip } }
+    :cancel(revision) => if revision >= load.revision { load = Load { revision, strip: none } }
+    :receipt => {}
+  }
+}
+
+fn Auditor.watch_flight(edit self, world: Simulation, pass: PassId, taken: Picture?, now: Minute) {
+  expect taken?.strip == @loads.get(pass)?.strip
+  @awaiting_receipt.add(pass)
+  picture = taken else return
+  expect picture.strip == @requests[pass].strip and not @taken.has(pass)
+  expect picture.clear == picture.strip.cells().filter(cell => world.sky.is_clear(cell, now))
+  if @requests[pass].is_canceling { @taken_in_spite_of_canceling += 1 }
+  @taken[pass] = picture
+}
+
+// Within a minute, passes fly first, then reports go down, and then commands go up.
+fn Auditor.watch_minute(edit self, world: Simulation, events: [Event], now: Minute) {
+  var flown = List<PassId>(), sent = List<Uplink>(), arrived = List<Uplink>()
+  for event in events {
+    match event {
+      :flew(pass, picture) => {
+        @watch_flight(world, pass, picture, now)
+        flown.push(pass)
+      }
+      :desk_heard(message) => @watch_reply(world, message, now)
+      :desk_sent(message) => sent.push(message)
+      :satellite_heard(message) => arrived.push(message)
+    }
+  }
+
+  passes = world.desk.timetable.passes
+  expect flown.size == passes.count(pass => pass.at == now)
+  expect flown.all(pass => passes[pass].at == now)
+  @replies_sent += @awaiting_receipt.count(
+    pass => is_in_contact(world, passes[pass].satellite, now)
+  )
+  @watch_commands(world, sent, now)
+  for message in arrived { @watch_arrival(world, message, now) }
+
+  // Each message is handed to a link, which alone may lose it.
+  expect world.links.sum(link => link.commands().sent) == @commands_sent
+  expect world.links.sum(link => link.replies().sent) == @replies_sent
+  if not events.is_empty() { expect world.desk.ledger.delivered == @confirmed }
 }
 
 pub fn audit(book: Book, campaign: Campaign) -> (Simulation, Auditor) {
   var world = Simulation(book, campaign), auditor = Auditor {}
-  while not world.is_over() {
-    now = world.now
+  for now in 0..campaign.end {
+    expect not world.is_over()
     events = world.step()
-    for event in events { auditor.watch(world, event, now) }
-    sent = events.filter_map(event => if event is :desk_sent(message) { message } else { none })
-    auditor.watch_commands(world, sent, now)
-    if not events.is_empty() { expect world.desk.ledger.delivered == auditor.confirmed }
+    auditor.watch_minute(world, events, now)
   }
 
+  expect world.is_over()
   (world, auditor)
 }

@@ -65,7 +65,7 @@ pub type Condition = working(reply_delay: Minute) | outage
 
 pub type Link {
   pub readonly contacts: Contacts,
-  faults: Faults,
+  pub readonly faults: Faults,
   seed: Int,
   rng: random.Rng,
   up: Channel<Uplink> = Channel {},

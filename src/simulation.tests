@@ -86,3 +86,42 @@ test "every reported look at an ordered cell is tallied once" {
   expect work.count(:first_clear) == auditor.confirmed.size
   expect work.duplicates() == clear - auditor.confirmed.size and work.count(:cloudy) == all - clear
 }
+
+test "a sound network loses nothing between the nodes" {
+  var world = Simulation(orders.parse(farms), campaign(50, Faults {}, each(0..5), 60))
+  var commands_heard = 0, replies_heard = 0
+  while not world.is_over() {
+    events = world.step()
+    commands_heard += events.count(event => event is :satellite_heard(_))
+    expect commands_heard == world.links.sum(link => link.commands().sent)
+
+    // An acknowledgment takes until the next minute.
+    replies_heard += events.count(event => event is :desk_heard(_))
+    acknowledged = events.count(event => {
+      event is :satellite_heard(message) and message.command is not :receipt
+    })
+
+    expect replies_heard + acknowledged == world.links.sum(link => link.replies().sent)
+  }
+}
+
+test "a world is made to its campaign's settings, and reaches all of the map" {
+  tall = orders.parse("order a 1 9 A\nmap\n" + "aaaaa\n".repeat(40))
+  world = Simulation(tall, campaign(35, rough, 1, 20))
+  expect world.desk.patience == hour and world.desk.timetable.end == 20 * hour
+  expect world.sky.cover == 35 and world.satellites.size == 3
+  passes = world.desk.timetable.passes
+  expect passes.all(pass => pass.reach.rows == 40)
+    and passes.map(pass => pass.reach.east).max() == 5
+  for link in world.links {
+    expect link.faults == rough and link.contacts.period == 3 * hour and link.contacts.length == 4
+  }
+}
+
+test "each satellite's contacts fail by themselves" {
+  always = Fleet { satellites: 2, contact_period: 1, contact_length: 1 }
+  settings = Campaign { ..campaign(0, Faults { outages: 50 }, 1, 1), fleet: always }
+  links = Simulation(orders.parse(farms), settings).links
+  is_same = List.filled_by(1000, now => links[0].condition(now) == links[1].condition(now))
+  expect 450 < is_same.count(same => same) < 550
+}
