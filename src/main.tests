@@ -12,6 +12,79 @@ fn headings(output: Str) -> List<Text> {
   output.lines().filter(line => line.ends_with("delivered ==")).map(line => "{line}")
 }
 
+// No two of these values are the same, and none is a default, so that a swap shows.
+const every_setting = "--seed 3 --hours 30 --satellites 6 --clouds 41 --contact-every 2"
+  + " --contact-minutes 9 --loss 21 --outages 11 --late 26 --echoes 4 --max-delay 8 --patience 7"
+
+const as_set = Campaign {
+  fleet: Fleet { satellites: 6, contact_period: 120, contact_length: 9 },
+  climate: Climate {
+    clouds: 41,
+    faults: Faults { loss: 21, outages: 11, late: 26, echoes: 4, max_delay: 480 },
+  },
+  patience: 420,
+  end: 1800,
+  seed: 3,
+}
+
+test "each option reaches its own setting, in minutes" {
+  options = Options {
+    file: none,
+    seed: 3,
+    hours: 30,
+    satellites: 6,
+    clouds: 41,
+    contact_every: 2,
+    contact_minutes: 9,
+    loss: 21,
+    outages: 11,
+    late: 26,
+    echoes: 4,
+    max_delay: 8,
+    patience: 7,
+    log: false,
+  }
+
+  expect options.campaign() == as_set
+}
+
+test "with no options, five satellites have three days" {
+  expect Options { file: none, log: false }.campaign() == Campaign {
+    fleet: Fleet { satellites: 5, contact_period: 240, contact_length: 5 },
+    climate: Climate {
+      clouds: 40,
+      faults: Faults { loss: 20, outages: 10, late: 25, echoes: 5, max_delay: 600 },
+    },
+    patience: 240,
+    end: 4320,
+    seed: 1,
+  }
+}
+
+test "the command prints the campaign and the forecasts that its options ask for" with scenarios {
+  var world = Simulation(orders.parse(valley.utf8_lossy()), as_set)
+  var expected = "{bulletin.legend}\n\n"
+  for minute in [0, 780, 1560, 1800] {
+    while world.now < minute { _ = world.step() }
+    outlook = forecast.make(world.desk, minute, as_set.climate, rehearsals: 5, seed: 3)
+    expected.add("{bulletin.write(world.desk, minute, outlook)}\n")
+  }
+
+  expected.add("{summary.write(world.desk, world.links)}\n")
+  with_tool(() => {
+    expect run_command("{every_setting} --every 13 --rehearsals 5")
+      == CommandResult { exit_code: 0, stdout: expected }
+  })
+}
+
+test "logging and forecasting don't change what happens" with scenarios {
+  with_tool(() => {
+    quiet = run_command("--hours 24 --every 24 --rehearsals 1").stdout
+    busy = run_command("--hours 24 --every 5 --rehearsals 2 --log").stdout
+    expect quiet.cut_text("== 24h00").1 is some(ending) and busy.ends_with(ending)
+  })
+}
+
 test "bulletins come at each interval, and at the end" with scenarios {
   with_tool(() => {
     expect headings(run_command("plot --clouds 100 --hours 5 --every 2").stdout)
