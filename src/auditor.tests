@@ -10,6 +10,8 @@ import ./simulation { Campaign, Event, Simulation }
 pub data Request {
   revision: Size,
   strip: Strip,
+  already_confirmed: List<Cell>,  // of the strip's cells, when it was cut
+  already_taken: List<PassId>,    // the pictures that existed then
   is_accepted: Bool = false,
   is_canceling: Bool = false,
 }
@@ -24,6 +26,8 @@ pub data Auditor {
   loads: Map<PassId, Load> = Map(),
   awaiting_receipt: Set<PassId> = Set(),
   taken: Map<PassId, Picture> = Map(),
+  taken_for: Map<PassId, Request> = Map(),  // each picture's request, as it stood at the pass
+  reported: Set<PassId> = Set(),
   confirmed: Map<Cell, Minute> = Map(),
   commands_sent: Int = 0,
   replies_sent: Int = 0,
@@ -97,7 +101,8 @@ fn Auditor.review(edit self, world: Simulation, id: PassId, now: Minute) -> Comm
     strip = try best
     @strips_given.increment(id)
     revision = @strips_given[id]
-    @requests[id] = Request { revision, strip }
+    already_confirmed = strip.cells().filter(cell => @confirmed.has(cell))
+    @requests[id] = Request { revision, strip, already_confirmed, already_taken: @taken.keys() }
     if revision > 1 { @reassigned += 1 }
     return :capture(revision, strip)
   }
@@ -145,6 +150,7 @@ fn Auditor.watch_reply(edit self, world: Simulation, message: Downlink, now: Min
     :report(report) => {
       expect report == @taken.get(message.pass)
       _ = @requests.swap_remove(message.pass)
+      @reported.add(message.pass)
       @receipts_owed.add(message.pass)
       picture = report else return
       for cell in picture.clear {
@@ -180,6 +186,7 @@ fn Auditor.watch_flight(edit self, world: Simulation, pass: PassId, taken: Pictu
   expect picture.clear == picture.strip.cells().filter(cell => world.sky.is_clear(cell, now))
   if @requests[pass].is_canceling { @taken_in_spite_of_canceling += 1 }
   @taken[pass] = picture
+  @taken_for[pass] = @requests[pass]
 }
 
 // Within a minute, passes fly first, then reports go down, and then commands go up.

@@ -284,6 +284,20 @@ pub fn Planner.receive(edit self, message: Downlink, now: Minute) {
     identical(@ledger, old @ledger)
   }
 
+  // That report's picture is filed with how it came to be taken, and nothing else is filed.
+  claim every pass, booking in old @bookings {
+    if pass == message.pass
+        and booking.stage is not :reported
+        and message.reply is :report(some(picture)) {
+      @archive.get(pass) is some(filed)
+        and filed.picture == picture
+        and filed.assigned_at == booking.assigned_at
+        and filed.was_canceling == (booking.stage is :canceling(_))
+    } else {
+      @archive.get(pass) == (old @archive).get(pass)
+    }
+  }
+
   // A cancellation ends only with its own acknowledgment, or with the pass's report.
   claim every pass, booking in old @bookings {
     if booking.stage is :canceling(_) and @bookings[pass] != booking {

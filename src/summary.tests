@@ -1,0 +1,140 @@
+import ./auditor { Auditor, audit }
+import ./grid { Cell }
+import ./link { Faults }
+import ./messages { Downlink, PassId, Uplink }
+import ./minutes { hour }
+import ./orders { Book }
+import ./simulation { Campaign, Climate }
+import ./timetable { Contacts, Fleet, Timetable }
+
+test "the map gives each cell's number of clear looks" {
+  book = orders.parse("order a 1 9 A\nmap\naaaaaaaaaaaa.")
+  desk = Planner(book, Timetable { passes: [], contacts: [], end: 0 }, 0)
+  var work = Effort {
+    looks: Map.of_pairs([
+      (Look.first_clear, 11),
+      (:cloudy, 7),
+      (:confirmed, 30),
+      (:unconfirmed, 20),
+      (:not_yet_flown, 5),
+    ]),
+    clear_looks: Map(),
+  }
+
+  for column in 1..12 { work.clear_looks[Cell { column, row: 0 }] = column }
+  expect duplicated_effort(desk, work) == """
+    == Duplicated effort: 55 of 66 clear looks at ordered cells ==
+      0-23456789**.
+      Clear looks at each cell: - is one, and * is ten or more.
+
+      11  first clear look
+       7  under cloud
+      30  duplicate: known to be delivered, but inside the best strip
+      20  duplicate: already pictured, but the report hadn't come
+       5  duplicate: overlapped a strip that was still to be flown
+
+    """
+}
+
+// Returns a link that has been given this many commands, and ten times as many replies.
+fn used_link(faults: Faults, commands: Int) -> Link {
+  var link = Link(Contacts { first: 0, period: 10, length: 1 }, faults, 1)
+  for _ in 0..commands { link.send_up(Uplink { pass: 0, command: :receipt }, 0) }
+  for _ in 0..10 * commands {
+    link.send_down(Downlink { pass: 0, reply: :report(none) }, 0)
+  }
+
+  link
+}
+
+test "the network's table adds up every link" {
+  links = [
+    used_link(Faults { echoes: 100 }, 1),
+    used_link(Faults { loss: 100, echoes: 100 }, 2),
+    used_link(Faults { late: 100 }, 4),
+    used_link(Faults { outages: 100 }, 8),
+  ]
+
+  expect network(links) == """
+    == Network ==
+                sent  lost  late  echoed
+      commands    15    10     0       3
+      replies    150   100    40      30
+
+    """
+}
+
+// Tallies the reported pictures from what the auditor saw as each strip was cut.
+fn effort_seen_by(seen: Auditor, book: Book) -> Effort {
+  var work = Effort { looks: Map(), clear_looks: Map() }
+  reported = seen.taken.keys().filter(pass => seen.reported.has(pass))
+  for cell, _ in book.owners {
+    first = reported.filter(pass => seen.taken[pass].clear.has(cell)).first()
+    for pass in reported.filter(pass => seen.taken[pass].strip.has(cell)) {
+      request = seen.taken_for[pass]
+      is_clear = seen.taken[pass].clear.has(cell)
+      if is_clear { work.clear_looks.increment(cell) }
+      work.looks.increment(match first {
+        _ if not is_clear => :cloudy
+        _ if first == pass => :first_clear
+        _ if request.already_confirmed.has(cell) => :confirmed
+        some(earlier) if request.already_taken.has(earlier) => :unconfirmed
+        else => :not_yet_flown
+      })
+    }
+  }
+
+  work
+}
+
+// Returns the number in each line of the account of the passes.
+fn passes_seen_by(seen: Auditor, passes: Int) -> List<Int> {
+  pictured = seen.reported.filter(pass => seen.taken.has(pass))
+  [
+    passes,
+    pictured.count(pass => not seen.taken_for[pass].is_canceling),
+    pictured.count(pass => seen.taken_for[pass].is_canceling),
+    seen.reported.count(pass => not seen.taken.has(pass)),
+    passes - seen.reported.size,
+    seen.strips_given.count((_, strips) => strips > 1),
+  ]
+}
+
+fn words_of(text: Str) -> Text { text.words().list().join(" ") }
+
+test "the closing account of a rough campaign is what the auditor saw" {
+  book = orders.parse("order a 5 9 A\norder b 1 9 B\nmap\n" + "aaa.bbbbaa\nbaaa.bb.ab\n".repeat(4))
+  faults = Faults { loss: 30, outages: 20, late: 40, echoes: 30, max_delay: 8 * hour }
+  var lines_used = Set<Int>(), looks_seen = Set<Look>()
+  for seed in 0..20 {
+    (world, seen) = audit(book, Campaign {
+      fleet: Fleet { satellites: 3, contact_period: 3 * hour, contact_length: 4 },
+      climate: Climate { clouds: 50, faults },
+      patience: hour,
+      end: 40 * hour,
+      seed,
+    })
+
+    work = effort_seen_by(seen, book)
+    counts = passes_seen_by(seen, world.desk.timetable.passes.size)
+    expect effort.tally(world.desk) == work
+    expect words_of(write(world.desk, world.links)) == words_of("""
+      {duplicated_effort(world.desk, work)}
+      == Passes: {counts[0]} ==
+        {counts[1]}  took a picture that was wanted
+        {counts[2]}  took one in spite of a cancellation
+        {counts[3]}  took none
+        {counts[4]}  haven't reported
+        Passes given new work after an acknowledged cancellation: {counts[5]}
+      {network(world.links)}
+      """)
+
+    looks_seen.extend(work.looks.keys())
+    for line, count in counts {
+      if count > 0 { lines_used.add(line) }
+    }
+  }
+
+  // Otherwise a line could be right just by being 0.
+  expect lines_used.size == 6 and looks_seen.size == Look.all.size
+}
