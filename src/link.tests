@@ -41,3 +41,57 @@ test "the traffic's counts match what arrives" {
   expect sent == 1000 and 250 < lost < 350 and late == 0 and 70 < echoed < 130
   expect link.arrivals_at_desk(1).size == sent - lost + echoed
 }
+
+test "contacts fail or run late as often as was asked, each for the whole of its length" {
+  faults = Faults { outages: 20, late: 50, max_delay: 4 }
+  link = Link(Contacts { first: 8, period: 10, length: 3 }, faults, 1)
+  conditions = List.filled_by(2000, contact => link.condition(8 + 10 * contact))
+  for contact, condition in conditions {
+    expect [9, 10, 11].map(minute => link.condition(minute + 10 * contact))
+      == [condition, condition, none]
+  }
+
+  expect 350 < conditions.count(condition => condition == :outage) < 450
+  expect 730 < conditions.count(condition => condition == :working(0)) < 870
+  for delay in 1..=4 {
+    expect 160 < conditions.count(condition => condition == :working(delay)) < 240
+  }
+}
+
+test "a late reply arrives after just its contact's delay, and is counted as late" {
+  var link =
+    Link(Contacts { first: 0, period: 10, length: 1 }, Faults { late: 100, max_delay: 4 }, 1)
+  for contact in 0..50 {
+    start = 10 * contact
+    link.send_down(reply, start)
+    for wait in 0..10 {
+      is_due = link.condition(start) == :working(wait)
+      expect link.arrivals_at_desk(start + wait).size == if is_due { 1 } else { 0 }
+    }
+  }
+
+  expect link.replies() == Traffic { sent: 50, late: 50 } and link.commands() == Traffic {}
+}
+
+test "stray copies turn up at any time until the longest delay" {
+  faults = Faults { loss: 100, echoes: 100, max_delay: 4 }
+  var link = Link(Contacts { first: 0, period: 10, length: 1 }, faults, 1)
+  for _ in 0..100 { link.send_down(reply, 0) }
+  arrivals = List.filled_by(6, now => link.arrivals_at_desk(now).size)
+  expect arrivals.map(count => count > 0) == [false, true, true, true, true, false]
+  expect arrivals.sum() == 100
+}
+
+test "not even a stray command gets through an outage" {
+  faults = Faults { outages: 50, echoes: 100 }
+  var link = Link(Contacts { first: 0, period: 10, length: 1 }, faults, 1)
+  var outages = 0
+  for now in 0..500 by 10 {
+    link.send_up(command, now)
+    is_out = link.condition(now) == :outage
+    expect link.arrivals_at_satellite(now).is_empty() == is_out
+    if is_out { outages += 1 }
+  }
+
+  expect outages > 0
+}
