@@ -38,6 +38,13 @@ pub data Progress {
 }
 
 pub fn Ledger.progress(self, order: Size) -> Progress {
+  // An order is never called finished before each of its cells has been delivered.
+  claim if result.finished is some(finished) {
+    every cell, owner in @book.owners {
+      if owner == order { @delivered.get(cell) is some(time) and time <= finished }
+    }
+  }
+
   times = @book.cells_of(order).map(cell => @delivered.get(cell))
   confirmed = times.filter_map(time => time)
   Progress {
