@@ -32,6 +32,33 @@ test "a bulletin shows where each cell and each order stands" {
     """
 }
 
+test "an accepted strip is booked until its pass has flown, and is then unconfirmed" {
+  var desk = desk_after_report(15)
+  desk.receive(Downlink { pass: 1, reply: :accepted(1) }, 15)
+  expect coverage_map(desk, 20) == "  #++b.\n  ~++b.\n"
+  expect coverage_map(desk, 21) == "  #?+b.\n  ~?+b.\n"
+}
+
+test "a cloudy cell that's passed on is booked, and a canceled strip's cells are waiting" {
+  reach = Reach { west: 0, east: 2, rows: 1, swath: 1, max_length: 1 }
+  passes = List.filled_by(2, satellite => Pass { satellite, at: 10 + 40 * satellite, reach })
+  contacts = List.filled(2, Contacts { first: 0, period: 100, length: 100 })
+  book = orders.parse("order a 9 1 Apples\norder b 1 2 Beans\nmap\nab")
+  var desk = Planner(book, Timetable { passes, contacts, end: 200 }, 0)
+  _ = desk.contact(0, 0)
+  _ = desk.contact(1, 0)
+  expect coverage_map(desk, 1) == "  ++\n"
+
+  picture = Picture { strip: Strip { west: 0, east: 1, north: 0, south: 1 }, clear: [] }
+  desk.receive(Downlink { pass: 0, reply: :report(picture) }, 20)
+  _ = desk.contact(1, 20)
+  expect coverage_map(desk, 21) == "  ~b\n"
+
+  desk.receive(Downlink { pass: 1, reply: :canceled(1) }, 21)
+  _ = desk.contact(1, 21)
+  expect coverage_map(desk, 22) == "  +b\n"
+}
+
 test "an order is on time until the end of the minute that it's due" {
   expect standing(desk_after_report(60), 0, 61, outlook) == "done at 1h00"
   expect standing(desk_after_report(61), 0, 62, outlook) == "done late, at 1h01"

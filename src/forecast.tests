@@ -1,8 +1,9 @@
+import ./grid { Reach }
 import ./link { Faults }
 import ./minutes { hour }
 import ./orders
 import ./simulation { Campaign }
-import ./timetable { Fleet }
+import ./timetable { Contacts, Fleet, Pass, Timetable }
 
 const farms = """
   order a 1 0 Impossible
@@ -40,6 +41,32 @@ test "an impossible order is always missed, and an easy one only under solid clo
   climate = Climate { ..rough, clouds }
   outlook = make(start(climate, 1).desk, 0, climate, 10, 1)
   expect outlook.on_time[0] == 0 and outlook.on_time[2] == easy
+}
+
+// One pass, at minute 30, can picture an order that's due at minute 60. Its satellite is in contact
+// at minute 0, and again at `reports_at`.
+fn one_chance(reports_at: Minute, end: Minute) -> Planner {
+  reach = Reach { west: 0, east: 1, rows: 1, swath: 1, max_length: 1 }
+  schedule = Timetable {
+    passes: [Pass { satellite: 0, at: 30, reach }],
+    contacts: [Contacts { first: 0, period: reports_at, length: 1 }],
+    end,
+  }
+
+  Planner(orders.parse("order a 1 1 A\nmap\na"), schedule, 0)
+}
+
+test "a rehearsal counts a report in the minute that it's due, but none after the campaign" {
+  (reports_at, end, on_time) = each((60, 99, 3), (61, 99, 0), (50, 51, 3), (50, 50, 0))
+  calm = Climate { clouds: 0, faults: Faults {} }
+  expect make(one_chance(reports_at, end), 0, calm, 3, 1)
+    == Forecast { rehearsals: 3, on_time: [on_time] }
+}
+
+test "an order's only chance is forecast at its true odds, and differently for each seed" {
+  climate = Climate { clouds: 30, faults: Faults {} }
+  on_time = List.filled_by(4, seed => make(one_chance(60, 99), 0, climate, 400, seed).on_time[0])
+  expect on_time.all(count => 250 < count < 310) and on_time.min() != on_time.max()
 }
 
 test "with no cloud and no faults, a rehearsal from any time matches the real run" {
