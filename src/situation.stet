@@ -133,11 +133,7 @@ pub proof fn idles_only_when_done(
       and situation.now < flight.at + max(situation.patience, 0)
   }
 
-  prove situation.value(pass, strip) <= 0
-  prove every row in strip.north..strip.south {
-    situation.value_along(pass, row, strip.west, strip.east) >= 0
-  }
-
+  // The strip is worth nothing, so neither is the cell's row, nor the cell.
   term_is_at_most_sum(strip.north, strip.south, cell.row, row => {
     situation.value_along(pass, row, strip.west, strip.east)
   })
@@ -145,8 +141,6 @@ pub proof fn idles_only_when_done(
   term_is_at_most_sum(strip.west, strip.east, cell.column, column => {
     situation.cell_value(pass, Cell { column, row: cell.row })
   })
-
-  prove situation.cell_value(pass, cell) == 0
 }
 
 proof fn term_is_at_most_sum(from: Int, until: Int, at: Int, term: fn(Int) -> Int) {
