@@ -49,6 +49,12 @@ pub fn Booking.hear(edit self, reply: Reply) {
     (@stage is :free) == (old @stage is :canceling(_) and reply == :canceled(old @revision))
   }
 
+  // A request is accepted by its own acknowledgment, and a report closes the pass for good.
+  claim (@stage is :reported) == (old @stage is :reported or reply is :report(_))
+  claim if old @stage is :requested(strip) and reply is not :report(_) {
+    @stage == if reply == :accepted(old @revision) { Stage.accepted(strip) } else { old @stage }
+  }
+
   match reply {
     :accepted(revision) => if revision == @revision and @stage is :requested(strip) {
       @stage = :accepted(strip)

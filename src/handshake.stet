@@ -25,6 +25,9 @@ pub type Handshake {
     if reply is :report(picture) { @satellite.is_flown() and picture == @taken.first() }
   }
 
+  // The desk stops sending a strip only once it's on board, or has been pictured.
+  claim if @desk.stage is :accepted(strip) { is_under_way(@satellite, @taken, strip) }
+
   // The rest say why those stay true.
   claim @satellite.revision <= @desk.revision
   claim if @desk.stage is :free or not is_blank(@satellite, @taken) {
@@ -41,6 +44,13 @@ pub type Handshake {
   claim every command in @commands {
     if command is :cancel(revision) { revision <= @desk.revision }
   }
+  claim if @desk.wanted() is not none { not @commands.has(:cancel(@desk.revision)) }
+  claim every reply in @replies {
+    if reply is :accepted(revision) { revision <= @satellite.revision }
+  }
+  claim if @desk.wanted() is some(strip) and @replies.has(:accepted(@desk.revision)) {
+    is_under_way(@satellite, @taken, strip)
+  }
   claim every reply in @replies {
     if reply is :canceled(revision) {
       revision < @satellite.revision
@@ -55,6 +65,10 @@ spec fn expects(desk: Booking, strip: Strip) -> Bool {
     :free => false
     :reported => true
   }
+}
+
+spec fn is_under_way(satellite: Slot, taken: [Picture], strip: Strip) -> Bool {
+  satellite.contents == :loaded(strip) or taken.first()?.strip == strip
 }
 
 spec fn is_blank(satellite: Slot, taken: [Picture]) -> Bool {
