@@ -49,27 +49,59 @@ option or a file that it can't read.
   `timetable`.
 - The world: `simulation` joins them by a `link` each, under a `sky`.
 - The output: `bulletin`, `forecast`, `effort`, `summary` and `journal`.
+- Only for checking: `situation` states the planning rules for the claims, `handshake` is the worst
+  network for one pass, and `auditor.tests` watches whole campaigns.
 
 ## What's proved
-- The desk starts with nothing delivered. A reply delivers cells only if it's the first report of
-  its pass, and then just the ordered cells that it calls clear. A cell that's already delivered
-  keeps its one entry, and planning delivers nothing.
-- When the desk reviews a free pass, it picks a strip within reach whose outstanding value no other
-  such strip beats, and picks none only if none is worth anything. A cell has its order's value
-  unless it's delivered or another pass still holds it. Looking up a cell's order, and choosing
-  which passes to review, are only tested.
-- A pass that's being canceled is sent no other strip, and stays so until the desk hears that very
-  cancellation acknowledged, or the pass's report.
-- However messages are lost, repeated or reordered, a satellite never holds or pictures a strip
-  other than the one that the desk has booked or is canceling. A pass takes one picture at most,
-  and every report gives just that picture. `handshake` proves this of one pass, using the real
-  `booking` and `slot`. That each message reaches the right pass is only tested.
-- A link hands a satellite no commands outside its contacts. Working out when those are is only
-  tested.
+The numbers are those of the rules in NOTES.md.
+
+- **Delivery (1, 2).** The desk starts with nothing delivered. A reply delivers cells only if it's
+  the first report of its pass, and then just the ordered cells that it calls clear. Planning
+  delivers nothing, and no simulated minute takes back a delivery or changes its time. The ledger
+  never calls an order finished before each of its cells is delivered. A picture calls clear just
+  the cells of its strip that the camera says are. That the camera is shown the real sky, and the
+  counts in a bulletin, are only tested.
+- **Planning (3).** In a minute of contact, the desk reviews each of that satellite's passes over
+  the next two contact periods, earliest first, and no other. A free pass gets a strip within reach
+  whose outstanding value no other such strip beats, and stays idle only if none is worth anything.
+  A cell has its order's value unless it's delivered or another pass still holds it. Which of two
+  equal strips wins is only tested.
+- **No cell is forgotten (6).** A reviewed pass stays idle only if each ordered cell of any value
+  that it could picture is delivered, or is booked for another pass whose report isn't overdue. That
+  the orders are finished in the end depends on the weather and the network, and is only tested.
+- **Sending.** In that minute, the desk sends each of those passes its strip or its cancellation,
+  unless that's been acknowledged. It sends no command that isn't booked, and a receipt only for a
+  pass that has reported. That each report gets its receipt is only tested.
+- **Canceling (4).** A reviewed strip is canceled just when NOTES.md says. The pass is then sent no
+  other strip until the desk hears that very cancellation acknowledged, and none after its report.
+- **Obeying.** Each node applies a message to the pass that it names, and to no other. Until a pass
+  is flown, its satellite loads any newer strip, drops a canceled one, and says so. The pass
+  pictures the strip that's loaded.
+- **Agreement (4).** However messages are lost, repeated or reordered, a satellite never holds or
+  pictures a strip other than the one that the desk has booked or is canceling. A pass takes one
+  picture at most, and every report gives just that picture. A strip that the desk takes to be
+  accepted is on board, or has been pictured. `handshake` proves this of one pass, using the real
+  `booking` and `slot`. That the simulation joins them in just that way, and that a link never makes
+  up a message, are only tested.
+- **Contact (5).** In a simulated minute in which the timetable has a satellite out of contact, its
+  commands don't change, though it may fly a pass.
+- **Filing.** The first report of a pass files its picture, with whether it was being canceled. The
+  closing account that's made from those files is only tested.
+
+The claims and the code share the test of whether a strip has a cell, which is only tested.
 
 ## What's only tested
-An independent auditor watches whole campaigns, with generated weather, faults and fleets, and
-checks each event against rules 1 to 5 in NOTES.md, including that reported cells really were
-clear. Example tests cover passing on cloudy and unconfirmed cells, finishing the orders on a rough
-network, when to cancel, the forecast, the tally of effort, reading orders, and the bulletins.
-Indexes and overflow are checked at run time where the compiler hasn't ruled them out.
+An independent auditor watches whole campaigns, with generated weather, faults and fleets. For each
+minute, it works out every command and receipt that the desk has to send, and every picture that has
+to be taken, and counts the replies. So it covers what the proofs leave out: that the simulation
+flies each pass, calls on the desk in each minute of contact, and hands each message to a link. The
+closing account of 20 rough campaigns is compared with the auditor's own records.
+
+Example tests cover each option's setting and unit, the odds and delays of the faults, the orbits
+and the clouds, finishing the orders on a rough network, the forecast, reading orders, and the
+wording of the bulletins, the log and the closing account.
+
+## What's checked at run time
+A timetable's passes have to be in order of time, which the proof of planning relies on. That,
+indexes and overflow are checked at run time where the compiler hasn't ruled out a mistake. The
+proofs are about calls that return, so they don't rule out a panic.
