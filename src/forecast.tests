@@ -98,3 +98,10 @@ test "orders that are called endangered are missed far more often than those tha
   expect warned.size >= 10 and 2 * warned.count(is_missed => is_missed) > warned.size
   expect reassured.size >= 10 and 4 * reassured.count(is_missed => is_missed) < reassured.size
 }
+
+test "a strip whose acknowledgment is still on its way isn't taken to be lost" {
+  var desk = one_chance(60, 99)
+  _ = desk.contact(0, 0)
+  calm = Climate { clouds: 0, faults: Faults {} }
+  expect make(desk, 1, calm, 3, 1) == Forecast { rehearsals: 3, on_time: [3] }
+}

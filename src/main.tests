@@ -150,3 +150,14 @@ test "the log follows a strip from request to receipt" with scenarios {
       """
   })
 }
+
+test "an order that's sure to be on time isn't called endangered" with scenarios {
+  with_tool(() => {
+    calm = "--clouds 0 --loss 0 --outages 0 --late 0 --echoes 0"
+    fleet = "--seed 187 --satellites 2 --contact-minutes 1"
+    output = run_command("{calm} {fleet} --hours 36 --every 1 --rehearsals 1").stdout
+    lines = output.lines().filter(line => line.contains("Bramley"))
+    expect lines.last() is some(last) and last.contains("done at")
+    expect lines.filter(line => line.contains("ENDANGERED")).is_empty()
+  })
+}
