@@ -1,4 +1,4 @@
-import ./grid { Reach }
+import ./grid { Cell, Reach }
 import ./link { Faults }
 import ./minutes { hour }
 import ./orders
@@ -104,4 +104,83 @@ test "a strip whose acknowledgment is still on its way isn't taken to be lost" {
   _ = desk.contact(0, 0)
   calm = Climate { clouds: 0, faults: Faults {} }
   expect make(desk, 1, calm, 3, 1) == Forecast { rehearsals: 3, on_time: [3] }
+}
+
+type FewSatellites = Int where 1 <= it <= 4
+type FewMinutes = Int where 1 <= it <= 4
+
+// Replies are held up by exactly a minute or not at all, so nothing here is left to chance.
+test "where nothing is left to chance, a rehearsal from any minute matches the real run" (
+  satellites: FewSatellites,
+  contact_length: FewMinutes,
+  is_late: Bool,
+  seed: Int,
+) {
+  sure = Climate { clouds: 0, faults: Faults { late: if is_late { 100 } else { 0 } } }
+  fleet = Fleet { satellites, contact_period: 2 * hour, contact_length }
+  campaign = Campaign { fleet, climate: sure, patience: hour, end: 8 * hour, seed }
+  var world = Simulation(orders.parse(farms), campaign), rng = chance.source(9, [])
+  real = deliveries_by_the_end(world)
+  while not world.is_over() {
+    if world.step().is_empty() { continue }
+    expect deliveries_by_the_end(Simulation.around(world.desk, world.now, sure, edit rng)) == real
+  }
+}
+
+fn deliveries_by_the_end(take world: Simulation) -> Map<Cell, Minute> {
+  while not world.is_over() { _ = world.step() }
+  world.desk.ledger.delivered
+}
+
+// What the desk can't see of a world.
+type Unseen = requested_on_board | canceled_on_board | canceled_but_pictured | reply_on_its_way
+
+fn tally_unseen(world: Simulation, edit counts: Map<Unseen, Int>) {
+  for id, pass in world.desk.timetable.passes {
+    contents = world.satellites[pass.satellite].slots.get(id)?.contents else continue
+    match (world.desk.bookings[id].stage, contents) {
+      (:requested(_), :loaded(_) | :flown(some(_))) => counts.increment(:requested_on_board)
+      (:canceling(_), :loaded(_)) => counts.increment(:canceled_on_board)
+      (:canceling(_), :flown(some(_))) => counts.increment(:canceled_but_pictured)
+      else => {}
+    }
+  }
+
+  for link in world.links {
+    var drained = copy link
+    for message in drained.arrivals_at_desk(world.now + link.faults.max_delay) {
+      if world.desk.bookings[message.pass].wanted() is not none and message.reply is :report(_) {
+        counts.increment(:reply_on_its_way)
+      }
+    }
+  }
+}
+
+test "what the desk can't see is as common in its rehearsals as in real runs" {
+  faults = each(
+    Faults { loss: 60 },
+    Faults { outages: 30, late: 80, max_delay: 10 * hour },
+    Faults { loss: 50, outages: 20, late: 40, echoes: 30, max_delay: 8 * hour },
+  )
+
+  climate = Climate { clouds: 70, faults }
+  fleet = Fleet { satellites: 4, contact_period: 3 * hour, contact_length: 2 }
+  var real = Map<Unseen, Int>(), made_up = Map<Unseen, Int>(), rng = chance.source(9, [])
+  for seed in 0..200 {
+    campaign = Campaign { fleet, climate, patience: hour, end: 30 * hour, seed }
+    var world = Simulation(orders.parse(farms), campaign)
+    while not world.is_over() {
+      _ = world.step()
+      if world.now % (2 * hour) != 0 { continue }
+      tally_unseen(world, edit real)
+      tally_unseen(Simulation.around(world.desk, world.now, climate, edit rng), edit made_up)
+    }
+  }
+
+  // Where nothing is late, no report is ever on its way.
+  expect real.size == if faults.late == 0 { 3 } else { 4 }
+  for kind in Unseen.all {
+    expected = real.get(kind) else 0
+    expect ((made_up.get(kind) else 0) - expected).abs() <= expected / 5
+  }
 }
