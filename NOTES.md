@@ -32,6 +32,8 @@
 - An order is on time if its last cell is confirmed by its due time, whenever it was pictured.
 - An order is endangered if at least a quarter of the rehearsals miss it. A rehearsal stops when the
   campaign does, even for an order that's due later.
+- In a rehearsal, an unanswered message may have been lost, or have a reply on its way, as the odds
+  say. That's drawn for each pass by itself, though a real contact fails or is late for all at once.
 - A duplicate is a reported clear look at an ordered cell that an earlier reported pass saw clear.
 - Once every cell is delivered, only the closing bulletin is printed.
 - A cell belongs to one order at most, and there are at most 26 orders, one for each letter.

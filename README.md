@@ -21,7 +21,7 @@ Every twelve hours it prints a coverage map and the state of each order. Here's 
       .##??++######?.......###++#####+++~......######.
 
          order                value  delivered    due  standing
-      a  Alder wheatlands         3      32/91  48h00  ENDANGERED (on time in 9/20)
+      a  Alder wheatlands         3      32/91  48h00  ENDANGERED (on time in 7/20)
       d  Delta rice               2      18/59  72h00  on track (on time in 17/20)
 
 `#` is delivered, `+` booked, `?` flown but unconfirmed, `~` cloudy when last seen, and a letter is
@@ -48,7 +48,8 @@ option or a file that it can't read.
   choose strips. A `satellite` has a `slot` for each pass. They share only `messages` and the
   `timetable`.
 - The world: `simulation` joins them by a `link` each, under a `sky`.
-- The output: `bulletin`, `forecast`, `effort`, `summary` and `journal`.
+- The output: `bulletin`, `forecast`, `effort`, `summary` and `journal`. For a rehearsal, `silence`
+  makes up what has become of the messages that haven't been answered.
 - Only for checking: `situation` states the planning rules for the claims, `handshake` is the worst
   network for one pass, and `auditor.tests` watches whole campaigns.
 
@@ -96,6 +97,10 @@ minute, it works out every command and receipt that the desk has to send, and ev
 to be taken, and counts the replies. So it covers what the proofs leave out: that the simulation
 flies each pass, calls on the desk in each minute of contact, and hands each message to a link. The
 closing account of 20 rough campaigns is compared with the auditor's own records.
+
+Rehearsals are compared with real runs. Where nothing is left to chance, they deliver the same cells
+at the same times. On rough networks, they have about as many unacknowledged strips on board, and as
+many reports on their way.
 
 Example tests cover each option's setting and unit, the odds and delays of the faults, the orbits
 and the clouds, finishing the orders on a rough network, the forecast, reading orders, and the

@@ -9,6 +9,8 @@ pub type Booking {
   pub readonly revision: Size = 0,       // how many strips the pass has been given
   pub readonly assigned_at: Minute = 0,  // when it was given the latest
   pub readonly stage: Stage = :free,
+  pub readonly on_board: Strip? = none,  // the latest, if the satellite has said that it loaded it
+  canceled_at: Minute = 0,               // when the latest cancellation began
 }
 
 pub fn Booking.new() -> Booking { Booking {} }
@@ -27,11 +29,14 @@ pub fn Booking.assign(edit self, strip: Strip, now: Minute) {
   @revision += 1
   @assigned_at = now
   @stage = :requested(strip)
+  @on_board = none
 }
 
 // Even a request that was never acknowledged has to be canceled, since it may have arrived.
-pub fn Booking.cancel(edit self) {
-  if @wanted() is some(strip) { @stage = :canceling(strip) }
+pub fn Booking.cancel(edit self, now: Minute) {
+  strip = @wanted() else return
+  @canceled_at = now
+  @stage = :canceling(strip)
 }
 
 // Returns the command to keep sending until it's acknowledged.
@@ -41,6 +46,15 @@ pub fn Booking.unacknowledged(self) -> Command? {
     :canceling(_) => :cancel(@revision)
     :free | :accepted(_) | :reported => none
   }
+}
+
+// Returns the command that was being sent at a time since `assigned_at`, if it's had no answer.
+pub fn Booking.unanswered_at(self, time: Minute) -> Command? {
+  if @stage is :canceling(strip) and time < @canceled_at {
+    return if @on_board is none { :capture(@revision, strip) } else { none }
+  }
+
+  @unacknowledged()
 }
 
 pub fn Booking.hear(edit self, reply: Reply) {
@@ -56,8 +70,9 @@ pub fn Booking.hear(edit self, reply: Reply) {
   }
 
   match reply {
-    :accepted(revision) => if revision == @revision and @stage is :requested(strip) {
-      @stage = :accepted(strip)
+    :accepted(revision) => if revision == @revision {
+      if @stage is :requested(strip) { @stage = :accepted(strip) }
+      if @stage is :accepted(strip) | :canceling(strip) { @on_board = strip }
     }
     :canceled(revision) => if revision == @revision and @stage is :canceling(_) { @stage = :free }
     :report(_) => @stage = :reported

@@ -4,7 +4,7 @@ const second = Strip { west: 4, east: 6, north: 1, south: 2 }
 fn being_canceled() -> Booking {
   var booking = Booking()
   booking.assign(first, 0)
-  booking.cancel()
+  booking.cancel(0)
   booking
 }
 
@@ -28,7 +28,7 @@ test "replies about an earlier strip are ignored" {
   booking.assign(second, 1)
   booking.hear(:accepted(1))
   expect booking.stage == :requested(second)
-  booking.cancel()
+  booking.cancel(1)
   booking.hear(:canceled(1))
   expect booking.stage == :canceling(second)
 }
@@ -38,4 +38,20 @@ test "a report closes the pass for good" {
   booking.hear(:report(none))
   booking.hear(:canceled(1))
   expect booking.stage is :reported
+}
+
+test "a canceled strip's request went unanswered until the cancellation, unless it was accepted" {
+  var booking = Booking()
+  booking.assign(first, 0)
+  booking.cancel(5)
+  expect booking.unanswered_at(4) == :capture(1, first) and booking.unanswered_at(5) == :cancel(1)
+
+  booking.hear(:accepted(1))
+  expect booking.on_board == first
+  expect booking.unanswered_at(4) is none and booking.unanswered_at(5) == :cancel(1)
+
+  booking.hear(:canceled(1))
+  booking.assign(second, 9)
+  booking.hear(:accepted(1))
+  expect booking.on_board is none and booking.unanswered_at(9) == :capture(2, second)
 }

@@ -1,6 +1,8 @@
 // Finds the endangered orders. The desk rehearses the rest of the campaign several times, with
 // made-up clouds and faults, starting from what it has heard. It can't see the real ones.
+import random
 import ./chance
+import ./ledger { Ledger }
 import ./minutes { Minute }
 import ./planner { Planner }
 import ./simulation { Climate, Simulation }
@@ -23,24 +25,26 @@ fn last_deadline(desk: Planner) -> Minute? {
   deadlines.max()
 }
 
+// Returns the ledger as it might stand once every order is settled.
+fn rehearse(desk: Planner, now: Minute, climate: Climate, edit rng: random.Rng) -> Ledger {
+  // Making up a world takes time, so it's skipped once there's nothing left to save.
+  last = last_deadline(desk) else return desk.ledger
+  until = min(last + 1, desk.timetable.end)
+  if now >= until { return desk.ledger }
+
+  var world = Simulation.around(desk, now, climate, edit rng)
+  while world.now < until and not world.desk.ledger.is_complete() { _ = world.step() }
+  world.desk.ledger
+}
+
 pub fn make(desk: Planner, now: Minute, climate: Climate, rehearsals: Int, seed: Int) -> Forecast {
   promised = desk.ledger.book.orders
-  until = last_deadline(desk)
   var on_time = List.filled(promised.size, 0)
   for rehearsal in 0..rehearsals {
     var rng = chance.source(seed, [now, rehearsal])
-    var world = Simulation.around(desk, now, climate, edit rng)
-    while until is some(last)
-        and world.now <= last
-        and not world.is_over()
-        and not world.desk.ledger.is_complete() {
-      _ = world.step()
-    }
-
+    outcome = rehearse(desk, now, climate, edit rng)
     for index, order in promised {
-      if world.desk.ledger.progress(index).finished is some(at) and at <= order.due {
-        on_time[index] += 1
-      }
+      if outcome.progress(index).finished is some(at) and at <= order.due { on_time[index] += 1 }
     }
   }
 

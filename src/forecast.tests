@@ -184,3 +184,10 @@ test "what the desk can't see is as common in its rehearsals as in real runs" {
     expect ((made_up.get(kind) else 0) - expected).abs() <= expected / 5
   }
 }
+
+test "a silence that the odds can't explain is put down to a dead link" {
+  var desk = one_chance(60, 99)
+  _ = desk.contact(0, 0)
+  calm = Climate { clouds: 0, faults: Faults {} }
+  expect make(desk, 2, calm, 3, 1) == Forecast { rehearsals: 3, on_time: [0] }
+}

@@ -79,7 +79,7 @@ pub fn Handshake.new() -> Handshake { Handshake {} }
 
 pub type Event =
   | assign(Strip, Minute)
-  | cancel
+  | cancel(Minute)
   | send_command
   | send_receipt
   | send_report
@@ -91,7 +91,7 @@ pub type Event =
 pub fn Handshake.step(edit self, event: Event) {
   match event {
     :assign(strip, now) => if @desk.stage is :free { @desk.assign(strip, now) }
-    :cancel => @desk.cancel()
+    :cancel(now) => @desk.cancel(now)
     :send_command => if @desk.unacknowledged() is some(command) { @commands.push(command) }
     :send_receipt => @commands.push(:receipt)
     :send_report => if @satellite.report() is some(report) { @replies.push(report) }
@@ -111,7 +111,7 @@ test "a pass is given other work, and then its first request turns up" {
   events: List<Event> = [
     :assign(first, 0),
     :send_command,
-    :cancel,
+    :cancel(0),
     :send_command,
     :command_arrives(1),
     :reply_arrives(0),

@@ -106,5 +106,11 @@ pub fn Link.arrivals_at_satellite(edit self, now: Minute) -> List<Uplink> {
 // A reply that's held up is already on the ground, so it may arrive between contacts.
 pub fn Link.arrivals_at_desk(edit self, now: Minute) -> List<Downlink> { @down.arrivals(now) }
 
+// Takes on the messages that are on their way over another link.
+pub fn Link.take_over(edit self, other: Link) {
+  @up.in_flight.extend(other.up.in_flight)
+  @down.in_flight.extend(other.down.in_flight)
+}
+
 pub fn Link.commands(self) -> Traffic { @up.traffic }
 pub fn Link.replies(self) -> Traffic { @down.traffic }

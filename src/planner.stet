@@ -134,7 +134,7 @@ fn Planner.reviewed(self, pass: PassId, now: Minute) -> Booking {
       booking.assign(cut.strip, now)
     }
   } else if booking.wanted() is some(strip) and @should_cancel(pass, strip, now) {
-    booking.cancel()
+    booking.cancel(now)
   }
 
   booking
@@ -304,7 +304,8 @@ pub fn Planner.receive(edit self, message: Downlink, now: Minute) {
       message.pass == pass and match message.reply {
         :canceled(revision) => revision == booking.revision
         :report(_) => @bookings[pass].stage is :reported
-        :accepted(_) => false
+        :accepted(_) =>
+          @bookings[pass].stage == booking.stage and @bookings[pass].revision == booking.revision
       }
     }
   }

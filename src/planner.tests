@@ -103,14 +103,14 @@ test "a canceled pass gets new work only after the acknowledgment" {
 test "a picture that's taken in spite of a cancellation still counts" {
   var desk = after_late_report(3)
   _ = desk.commands(1, 152)
-  desk.bookings[1].cancel()
+  desk.bookings[1].cancel(152)
   desk.hear(1, all_clear(cheap), 210)
   expect desk.ledger.is_complete()
 }
 
 test "the cells of a strip that's being canceled are offered to other passes" {
   var desk = after_late_report(0)
-  desk.bookings[2].cancel()
+  desk.bookings[2].cancel(152)
   expect desk.commands(1, 152) == [:capture(1, dear)]
 }
 
@@ -125,7 +125,7 @@ test "a pass is sent its commands, however often it has been given new work" {
   var desk = new_desk()
   for revision in 1..=20 {
     expect desk.commands(0, revision) == [:capture(revision, dear)]
-    desk.bookings[0].cancel()
+    desk.bookings[0].cancel(revision)
     expect desk.commands(0, revision) == [:cancel(revision)]
     desk.hear(0, :canceled(revision), revision)
   }

@@ -6,7 +6,7 @@ import ./slot { Slot }
 
 pub type Satellite { pub readonly slots: Map<PassId, Slot> }
 
-pub fn Satellite.new() -> Satellite { Satellite { slots: Map() } }
+pub fn Satellite.new(take slots: Map<PassId, Slot> = Map()) -> Satellite { Satellite { slots } }
 
 pub spec fn Satellite.slot(self, pass: PassId) -> Slot { @slots.get(pass) else Slot() }
 

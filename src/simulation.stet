@@ -8,6 +8,7 @@ import ./minutes { Minute }
 import ./orders { Book }
 import ./planner { Planner }
 import ./satellite { Satellite }
+import ./silence
 import ./sky { Sky }
 import ./slot { Slot }
 import ./timetable { Fleet }
@@ -41,8 +42,8 @@ pub fn Simulation.new(take book: Book, campaign: Campaign) -> Simulation {
   Simulation.around(Planner(book, schedule, patience), 0, climate, edit rng)
 }
 
-// Makes up a world that fits what the desk knows at this time. The satellites hold just the strips
-// that they're known to have accepted, and the passes that haven't reported are flown afresh.
+// Makes up a world that fits what the desk knows at this time, and so what has become of each strip
+// that's still to be reported.
 pub fn Simulation.around(
   take desk: Planner,
   now: Minute,
@@ -50,21 +51,17 @@ pub fn Simulation.around(
   edit rng: random.Rng,
 ) -> Simulation {
   sky = Sky { cover: climate.clouds, seed: fresh_seed(edit rng) }
-  links =
+  var links =
     desk.timetable.contacts.map(contacts => Link(contacts, climate.faults, fresh_seed(edit rng)))
-  var satellites = List.filled(links.size, Satellite())
+  var slots = List.filled(links.size, Map<PassId, Slot>())
   for id, pass in desk.timetable.passes {
-    booking = desk.bookings[id]
-    edit satellite = satellites[pass.satellite]
-    if booking.stage is :accepted(strip) {
-      _ = satellite.receive(Uplink { pass: id, command: :capture(booking.revision, strip) })
-    }
-
-    if pass.at < now and booking.stage is not :reported {
-      _ = satellite.fly(id, cell => sky.is_clear(cell, pass.at))
-    }
+    if desk.bookings[id].stage is :free | :reported { continue }
+    guess = silence.explain(desk, id, now, sky, climate.faults, edit rng)
+    slots[pass.satellite][id] = guess.slot
+    links[pass.satellite].take_over(guess.link)
   }
 
+  satellites = slots.map(own => Satellite(own))
   next_pass = desk.timetable.first_pass_from(now)
   Simulation { now, desk, satellites, links, sky, next_pass }
 }
