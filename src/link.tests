@@ -95,3 +95,37 @@ test "not even a stray command gets through an outage" {
 
   expect outages > 0
 }
+
+test "waiting messages cost nothing until they're due" {
+  faults = Faults { loss: 100, echoes: 100, max_delay: 200_000 }
+  var link = Link(Contacts { first: 0, period: 1, length: 1 }, faults, 1)
+  for _ in 0..200_000 {
+    link.send_up(command, 0)
+    link.send_down(reply, 0)
+  }
+
+  var commands = 0, replies = 0
+  for now in 0..=faults.max_delay {
+    commands += link.arrivals_at_satellite(now).size
+    replies += link.arrivals_at_desk(now).size
+  }
+
+  expect commands == 200_000 and replies == 200_000
+}
+
+// Each step sends a message with a delay, and then may collect what's due. A minute passes.
+test "a message arrives once, as soon as it's due, in the order of sending" (
+  steps: List<(u8, Bool)>,
+) {
+  var channel = Channel<Int> {}, rng = random.new(1), waiting = List<(Minute, Int)>()
+  for now, (drawn, is_collected) in steps {
+    delay = Int(drawn) % 8
+    channel.send(now, now, delay, Faults {}, edit rng)
+    waiting.push((now + delay, now))
+    if not is_collected { continue }
+    expect channel.arrivals(now) == waiting.filter(((due, _)) => due <= now).map(sent => sent.1)
+    waiting.retain(((due, _)) => due > now)
+  }
+
+  expect channel.arrivals(steps.size + 8) == waiting.map(sent => sent.1)
+}
