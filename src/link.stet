@@ -22,8 +22,24 @@ pub fn Traffic.add(edit self, other: Traffic) {
   @echoed += other.echoed
 }
 
-// The messages that are on their way in one direction, each with the time that it's due.
-type Channel<T> { in_flight: List<(Minute, T)> = [], traffic: Traffic = Traffic {} }
+data Posted<T> { due: Minute, serial: Int, message: T }
+
+fn is_due_sooner<T>(first: Posted<T>, second: Posted<T>) -> Bool { first.due < second.due }
+
+// The messages that are on their way in one direction. Long delays leave a great many of them, so
+// they're kept by due time, and a minute looks only at those that arrive in it.
+type Channel<T> {
+  in_flight: Heap<Posted<T>> = Heap(),
+  next_serial: Int = 0,
+  traffic: Traffic = Traffic {},
+}
+
+fn Channel.post<T: Copy>(edit self, message: T, due: Minute) {
+  from message
+
+  @in_flight.push(Posted { due, serial: @next_serial, message }, is_due_sooner)
+  @next_serial += 1
+}
 
 // `delay` is none during an outage.
 fn Channel.send<T: Copy>(
@@ -38,26 +54,35 @@ fn Channel.send<T: Copy>(
 
   @traffic.sent += 1
   if delay is some(wait) and not happens(edit rng, faults.loss) {
-    @in_flight.push((now + wait, message))
+    @post(message, now + wait)
     if wait > 0 { @traffic.late += 1 }
   } else {
     @traffic.lost += 1
   }
 
   if delay is not none and happens(edit rng, faults.echoes) {
-    @in_flight.push((now + rng.between(1, faults.max_delay), message))
+    @post(message, now + rng.between(1, faults.max_delay))
     @traffic.echoed += 1
   }
 }
 
+// Removes the messages that are due, and returns them in the order that they were sent.
 fn Channel.arrivals<T: Copy>(edit self, now: Minute) -> List<T> {
-  var arrived = List<T>()
-  for (due, message) in @in_flight {
-    if due <= now { arrived.push(message) }
+  var arrived = List<Posted<T>>()
+  while @in_flight.peek() is some(next) and next.due <= now {
+    arrived.push(@in_flight.pop(is_due_sooner) else panic("a heap with a first item isn't empty"))
   }
 
-  if not arrived.is_empty() { @in_flight.retain(((due, _)) => due > now) }
-  arrived
+  arrived.sort_by(posted => posted.serial)
+  arrived.map(posted => posted.message)
+}
+
+fn Channel.take_over<T: Copy>(edit self, other: Channel<T>) {
+  from other
+
+  for posted in other.in_flight.unordered().sorted_by(posted => posted.serial) {
+    @post(posted.message, posted.due)
+  }
 }
 
 // How a contact goes. It's the same for the whole of that contact.
@@ -108,8 +133,8 @@ pub fn Link.arrivals_at_desk(edit self, now: Minute) -> List<Downlink> { @down.a
 
 // Takes on the messages that are on their way over another link.
 pub fn Link.take_over(edit self, other: Link) {
-  @up.in_flight.extend(other.up.in_flight)
-  @down.in_flight.extend(other.down.in_flight)
+  @up.take_over(other.up)
+  @down.take_over(other.down)
 }
 
 pub fn Link.commands(self) -> Traffic { @up.traffic }
