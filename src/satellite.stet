@@ -35,6 +35,13 @@ pub fn Satellite.fly(edit self, pass: PassId, is_clear: fn(Cell) -> Bool) -> Pic
     :flown(_) | :handed_over => result is none and @slot(pass) == (old self).slot(pass)
   }
 
+  // It calls a cell clear only if the camera does.
+  claim if result is some(picture) {
+    every cell: Cell {
+      picture.clear.has(cell) == (picture.strip.has(cell) and is_clear(cell))
+    }
+  }
+
   claim every other: PassId { other == pass or @slot(other) == (old self).slot(other) }
 
   edit slot = @slots.get_or_insert(pass, Slot())
@@ -44,7 +51,8 @@ pub fn Satellite.fly(edit self, pass: PassId, is_clear: fn(Cell) -> Bool) -> Pic
 // Returns what to send in each minute of contact: every report that has no receipt yet.
 pub fn Satellite.reports(self) -> List<Downlink> {
   claim every message: Downlink {
-    result.has(message) == (@slot(message.pass).report() == message.reply)
+    result.has(message)
+      == (message.reply is :report(picture) and @slot(message.pass).contents == :flown(picture))
   }
 
   @slots.filter_map((pass, slot) => Downlink { pass, reply: try slot.report() })
