@@ -59,9 +59,9 @@ The numbers are those of the rules in NOTES.md.
 - **Delivery (1, 2).** The desk starts with nothing delivered. A reply delivers cells only if it's
   the first report of its pass, and then just the ordered cells that it calls clear. Planning
   delivers nothing, and no simulated minute takes back a delivery or changes its time. The ledger
-  never calls an order finished before each of its cells is delivered. A picture calls clear just
-  the cells of its strip that the camera says are. That the camera is shown the real sky, and the
-  counts in a bulletin, are only tested.
+  never calls an order finished before each of its cells is delivered. When the simulation flies
+  a pass, its picture calls clear just the cells of its strip that the sky has clear at that time. A
+  satellite reports each picture that it's holding. The counts in a bulletin are only tested.
 - **Planning (3).** In a minute of contact, the desk reviews each of that satellite's passes over
   the next two contact periods, earliest first, and no other. A free pass gets a strip within reach
   whose outstanding value no other such strip beats, and stays idle only if none is worth anything.
@@ -89,7 +89,8 @@ The numbers are those of the rules in NOTES.md.
 - **Filing.** The first report of a pass files its picture, with whether it was being canceled. The
   closing account that's made from those files is only tested.
 
-The claims and the code share the test of whether a strip has a cell, which is only tested.
+The claims and the code share a few short definitions, which are only tested: whether a strip has a
+cell, whether a pass has been flown, which strip the desk is counting on, and where the clouds are.
 
 ## What's only tested
 An independent auditor watches whole campaigns, with generated weather, faults and fleets. For each

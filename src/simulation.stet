@@ -1,7 +1,7 @@
 // Runs the desk and the satellites a minute at a time. They share nothing but their links.
 import random
 import ./chance { Percent, fresh_seed }
-import ./grid { Picture }
+import ./grid { Cell, Picture }
 import ./link { Faults, Link }
 import ./messages { Downlink, PassId, Uplink }
 import ./minutes { Minute }
@@ -81,6 +81,13 @@ spec fn is_same_or_flown(before: Slot, after: Slot) -> Bool {
   }
 }
 
+spec fn shows(slot: Slot, sky: Sky, time: Minute) -> Bool {
+  :flown(some(picture)) = slot.contents else return true
+  every cell: Cell {
+    picture.clear.has(cell) == (picture.strip.has(cell) and sky.is_clear(cell, time))
+  }
+}
+
 // Runs one minute, and returns what happened in it.
 pub fn Simulation.step(edit self) -> List<Event> {
   // A satellite's commands change only while it's in contact.
@@ -107,6 +114,14 @@ pub fn Simulation.step(edit self) -> List<Event> {
 
 fn Simulation.fly_passes(edit self, edit events: List<Event>) {
   claim every index, before in old @satellites { has_only_flown(before, @satellites[index]) }
+
+  // Each new picture shows the real sky at the time of its pass.
+  claim every index, before in old @satellites {
+    every id, pass in @desk.timetable.passes {
+      after = @satellites[index].slot(id)
+      after == before.slot(id) or shows(after, @sky, pass.at)
+    }
+  }
 
   while @desk.timetable.passes.get(@next_pass) is some(pass) and pass.at <= @now {
     picture = @satellites[pass.satellite].fly(@next_pass, cell => @sky.is_clear(cell, pass.at))
