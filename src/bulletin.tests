@@ -72,3 +72,15 @@ test "an order that isn't due until after the campaign is left unfinished" {
   expect standing(desk, 0, 59, outlook) == "on track (on time in 4/4)"
   expect standing(desk, 0, 60, outlook) == "UNFINISHED"
 }
+
+test "each order is given its own forecast" {
+  book = orders.parse("order a 1 9 A\norder b 1 9 B\norder c 1 9 C\norder d 1 9 D\nmap\nabcd")
+  desk = Planner(book, Timetable { passes: [], contacts: [], end: 60 }, 0)
+  rows = order_table(desk, 0, Forecast { rehearsals: 8, on_time: [8, 1, 7, 6] }).lines()
+  expect rows[1..].map(row => "{row.cut_text("9h00  ").1 else row}") == [
+    "on track (on time in 8/8)",
+    "ENDANGERED (on time in 1/8)",
+    "on track (on time in 7/8)",
+    "ENDANGERED (on time in 6/8)",
+  ]
+}

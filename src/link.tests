@@ -129,3 +129,14 @@ test "a message arrives once, as soon as it's due, in the order of sending" (
 
   expect channel.arrivals(steps.size + 8) == waiting.map(sent => sent.1)
 }
+
+test "a link takes over another's waiting messages, each with its own due time" {
+  contacts = Contacts { first: 0, period: 1, length: 1 }
+  var other = Link(contacts, Faults { loss: 100, echoes: 100 }, 1)
+  other.send_up(command, 0)
+  other.send_down(reply, 0)
+  var link = Link(contacts, Faults {}, 2)
+  link.take_over(other)
+  expect link.arrivals_at_satellite(0).is_empty() and link.arrivals_at_desk(0).is_empty()
+  expect link.arrivals_at_satellite(1) == [command] and link.arrivals_at_desk(1) == [reply]
+}
