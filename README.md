@@ -30,7 +30,8 @@ what it has heard, with made-up clouds and faults. The run ends with a map of th
 and its causes. The same options always print the same run.
 
 Rehearsals take most of the time. The valley takes under a second, and 200 by 200 cells with 20
-satellites about 40 seconds, so lower `--rehearsals` for a large map.
+satellites about 40 seconds, so lower `--rehearsals` for a large map. Do that too, or raise
+`--every`, if orders stay open for weeks: a month on a dead network takes a minute or two.
 
 ## Orders
 Each order has a letter, a value for each of its cells, a due time in hours, and a name. Lines that

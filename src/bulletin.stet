@@ -26,8 +26,8 @@ pub fn draw(book: Book, mark: fn(Cell, orders.Order) -> u8) -> Text {
   map
 }
 
-// Returns the marks for cells that aren't delivered. A later pass's mark replaces an earlier one's,
-// so a cell that has been passed on shows as booked.
+// Returns the marks for cells that aren't delivered. An unreported strip's mark replaces a cloudy
+// one, and a later strip's an earlier one's, so a cell that has been passed on shows as booked.
 fn remainder_marks(desk: Planner, now: Minute) -> Map<Cell, u8> {
   var marks = Map<Cell, u8>()
   for _, filed in desk.archive {
