@@ -10,6 +10,8 @@ const bank_rows = 4
 const minutes_to_drift_a_column = 30
 
 pub fn Sky.is_clear(self, cell: Cell, now: Minute) -> Bool {
+  claim terminates  // Claims about pictures call this, and a thorough proof needs it to end.
+
   column = cell.column - now / minutes_to_drift_a_column
 
   // A cell near the edge of a bank may belong to the next one.
