@@ -1,8 +1,9 @@
 // These tests run the real main on a simulated machine.
-import server/scenarios { CommandResult, run_command }
+import server/scenarios { CommandResult, run_command, write_file }
 
 const plot = "order p 1 24 Plot\nmap\n.pp\n.p.\n"
 const broken = "order p 1 24 Plot\nmap\npq\n"
+const calm = "--clouds 0 --loss 0 --outages 0 --late 0 --echoes 0"
 
 fn with_tool(scene: fn()) {
   scenarios.run(main, autostart: false, files: [("plot", plot), ("broken", broken)], scene)
@@ -137,7 +138,6 @@ test "a run ends with an account of its effort" with scenarios {
 
 test "the log follows a strip from request to receipt" with scenarios {
   with_tool(() => {
-    calm = "--clouds 0 --loss 0 --outages 0 --late 0 --echoes 0"
     output = run_command("plot {calm} --satellites 1 --log").stdout
     expect output.lines().filter(line => line.contains(" pass 0: ")).join("\n") == """
       0h45 satellite 0 pass 0: desk sends capture #1 of columns 1-2, rows 0-1
@@ -153,11 +153,122 @@ test "the log follows a strip from request to receipt" with scenarios {
 
 test "an order that's sure to be on time isn't called endangered" with scenarios {
   with_tool(() => {
-    calm = "--clouds 0 --loss 0 --outages 0 --late 0 --echoes 0"
     fleet = "--seed 187 --satellites 2 --contact-minutes 1"
     output = run_command("{calm} {fleet} --hours 36 --every 1 --rehearsals 1").stdout
     lines = output.lines().filter(line => line.contains("Bramley"))
     expect lines.last() is some(last) and last.contains("done at")
     expect lines.filter(line => line.contains("ENDANGERED")).is_empty()
+  })
+}
+
+const rare_contact = "--satellites 3 --contact-every 12 --every 48 --rehearsals 1"
+const plot_rows = "..........aa............\n..........aa............\n"
+const field_rows = "..........bb............\n..........bb............\n"
+const plot_and_field = "order a 1 24 Plot\norder b 3 36 Field\nmap\n{plot_rows}{field_rows}"
+
+fn plot_due(hours: Int) -> Text { "order a 1 {hours} Plot\nmap\n{plot_rows}" }
+
+// Runs the tool, and returns the orders' standings and the totals of the closing account.
+fn outline(book: Str, options: Str) -> Text {
+  write_file("orders", book)
+  result = run_command("orders {options}")
+  expect result.exit_code == 0 and result.stderr == ""
+  marks = ["Plot", "Field", "Duplicated effort", "was wanted", "commands", "replies"]
+  lines = result.stdout.lines().filter(line => marks.any(mark => line.contains(mark)))
+  lines.map(line => line.words().list().join(" ")).join("\n")
+}
+
+test "a pass doesn't idle over a plot whose booking would report too late" with scenarios {
+  with_tool(() => {
+    expect outline(plot_due(24), "--seed 9 --hours 36 {rare_contact} {calm}") == """
+      a Plot 1 0/4 24h00 on track (on time in 1/1)
+      a Plot 1 4/4 24h00 done at 15h12
+      == Duplicated effort: 4 of 8 clear looks at ordered cells ==
+      2 took a picture that was wanted
+      commands 35 0 0 0
+      replies 35 0 0 0
+      """
+  })
+}
+
+test "a patient desk cancels the late booking, since the timely one still holds" with scenarios {
+  with_tool(() => {
+    expect outline(plot_due(24), "--seed 9 --hours 36 {rare_contact} {calm} --patience 12") == """
+      a Plot 1 0/4 24h00 on track (on time in 1/1)
+      a Plot 1 4/4 24h00 done at 15h12
+      == Duplicated effort: 0 of 4 clear looks at ordered cells ==
+      1 took a picture that was wanted
+      commands 36 0 0 0
+      replies 36 0 0 0
+      """
+  })
+}
+
+test "a pass that reports in the very minute that's due takes over a late booking" with scenarios {
+  with_tool(() => {
+    expect outline(plot_due(15), "--seed 394 --hours 36 {rare_contact} {calm}") == """
+      a Plot 1 0/4 15h00 on track (on time in 1/1)
+      a Plot 1 4/4 15h00 done at 15h00
+      == Duplicated effort: 4 of 8 clear looks at ordered cells ==
+      3 took a picture that was wanted
+      commands 39 0 0 0
+      replies 39 0 0 0
+      """
+  })
+}
+
+test "a booking that reports in the very minute that's due keeps its cells" with scenarios {
+  with_tool(() => {
+    expect outline(plot_due(24), "--seed 2582 --hours 36 {rare_contact} {calm}") == """
+      a Plot 1 0/4 24h00 on track (on time in 1/1)
+      a Plot 1 4/4 24h00 done at 24h00
+      == Duplicated effort: 2 of 6 clear looks at ordered cells ==
+      3 took a picture that was wanted
+      commands 37 0 0 0
+      replies 37 0 0 0
+      """
+  })
+}
+
+test "a booking that would report just as the campaign ends is too late" with scenarios {
+  with_tool(() => {
+    expect outline(plot_due(72), "--seed 2582 --hours 24 {rare_contact} {calm}") == """
+      a Plot 1 0/4 72h00 on track (on time in 1/1)
+      a Plot 1 4/4 72h00 done at 12h29
+      == Duplicated effort: 0 of 4 clear looks at ordered cells ==
+      2 took a picture that was wanted
+      commands 21 0 0 0
+      replies 21 0 0 0
+      """
+  })
+}
+
+test "a strip gives up one order's cells, and keeps another's" with scenarios {
+  with_tool(() => {
+    expect outline(plot_and_field, "--seed 9 --hours 36 {rare_contact} {calm}") == """
+      a Plot 1 0/4 24h00 on track (on time in 1/1)
+      b Field 3 0/4 36h00 on track (on time in 1/1)
+      a Plot 1 4/4 24h00 done at 15h12
+      b Field 3 4/4 36h00 done at 25h02
+      == Duplicated effort: 4 of 12 clear looks at ordered cells ==
+      2 took a picture that was wanted
+      commands 35 0 0 0
+      replies 35 0 0 0
+      """
+  })
+}
+
+test "a late booking gives way under cloud and faults too" with scenarios {
+  with_tool(() => {
+    expect outline(plot_and_field, "--seed 82 --hours 36 {rare_contact}") == """
+      a Plot 1 0/4 24h00 ENDANGERED (on time in 0/1)
+      b Field 3 0/4 36h00 on track (on time in 1/1)
+      a Plot 1 4/4 24h00 done at 18h03
+      b Field 3 4/4 36h00 done at 28h50
+      == Duplicated effort: 9 of 17 clear looks at ordered cells ==
+      4 took a picture that was wanted
+      commands 69 22 0 3
+      replies 216 93 83 11
+      """
   })
 }
