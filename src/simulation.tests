@@ -58,6 +58,42 @@ test "on a rough network, cancellations both work and fail, and every cell is de
   expect reassigned > 0 and taken_in_spite > 0
 }
 
+// Says that some pass can be sent a strip with this cell, and then report it by this time.
+fn could_deliver(world: Simulation, cell: Cell, time: Minute) -> Bool {
+  schedule = world.desk.timetable
+  schedule.passes.any(pass => {
+    contacts = schedule.contacts[pass.satellite]
+    pass.reach.band().has(cell) and contacts.next(0) < pass.at and contacts.next(pass.at) <= time
+  })
+}
+
+type SomeHours = Int where 0 <= it <= 36
+type ContactHours = Int where 1 <= it <= 12
+
+// One strip can cover the whole plot, so its cells never compete for a pass.
+test "with no cloud or faults, a small plot's cell is missed only if no pass could deliver it" (
+  due: SomeHours,
+  hours: SomeHours,
+  patience: SomeHours,
+  satellites: FewSatellites,
+  contact_every: ContactHours,
+  contact_length: FewMinutes,
+) {
+  plot = orders.parse("order a 1 {due} Plot\nmap\n" + "..........aa............\n".repeat(2))
+  for seed in 0..10 {
+    var world = Simulation(plot, Campaign {
+      ..campaign(0, Faults {}, seed, hours),
+      fleet: Fleet { satellites, contact_period: contact_every * hour, contact_length },
+      patience: patience * hour,
+    })
+
+    while not world.is_over() and world.now <= due * hour { _ = world.step() }
+    for cell, _ in plot.owners {
+      expect world.desk.ledger.delivered.has(cell) == could_deliver(world, cell, world.now - 1)
+    }
+  }
+}
+
 test "nothing is delivered through solid cloud or a dead network" {
   (clouds, loss) = each((100, 0), (0, 100))
   (world, _) = audit(campaign(clouds, Faults { loss }, 1, 30))

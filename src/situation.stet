@@ -115,8 +115,33 @@ pub proof fn strips_agree(situation: Situation, pass: PassId, worth: Worth) {
   }
 }
 
+// Says that a picture by this pass could come down by the time that the cell is due, and before the
+// fleet stops. It's put as a customer would put it, and the rules above don't use it.
+spec fn Situation.could_meet_deadline(self, pass: Int, cell: Cell) -> Bool {
+  flight = @timetable.passes.get(pass) else return false
+  contacts = @timetable.contacts.get(flight.satellite) else return false
+  owner = @ledger.book.owners.get(cell) else return false
+  order = @ledger.book.orders.get(owner) else return false
+  any minute in flight.at..@timetable.end { contacts.includes(minute) and minute <= order.due }
+}
+
+// No order waits for a picture that's known to come too late. To a pass that could meet its
+// deadline, a cell has its full value until it's delivered, or booked for another pass that could.
+pub proof fn never_waits_in_vain(situation: Situation, pass: PassId, cell: Cell) {
+  require situation.could_meet_deadline(pass, cell)
+  claim situation.cell_value(pass, cell) == situation.ordered_value(cell)
+    or situation.ledger.delivered.has(cell)
+    or any other, booking in situation.bookings {
+      other != pass
+        and booking.wanted() is some(booked)
+        and booked.has(cell)
+        and situation.could_meet_deadline(other, cell)
+    }
+}
+
 // No cell is forgotten. A pass is left idle only if each ordered cell that it could picture has
-// been delivered, or is booked for another pass whose report isn't overdue.
+// been delivered, or is booked for another pass whose report isn't overdue. If the idle pass could
+// have met the cell's deadline, so can that one.
 pub proof fn idles_only_when_done(
   situation: Situation,
   pass: PassId,
@@ -131,6 +156,8 @@ pub proof fn idles_only_when_done(
       and booked.has(cell)
       and situation.timetable.passes.get(other) is some(flight)
       and situation.now < flight.at + max(situation.patience, 0)
+      and (situation.could_meet_deadline(other, cell)
+        or not situation.could_meet_deadline(pass, cell))
   }
 
   // The strip is worth nothing, so neither is the cell's row, nor the cell.
