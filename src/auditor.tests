@@ -3,7 +3,7 @@
 import ./grid { Cell, Picture, Reach, Strip }
 import ./messages { Command, Downlink, PassId, Uplink }
 import ./minutes { Minute }
-import ./orders { Book }
+import ./orders { Book, Order }
 import ./simulation { Campaign, Event, Simulation }
 
 // What the desk has said about a pass, and heard back.
@@ -48,20 +48,28 @@ fn has_contact(world: Simulation, satellite: Size, from: Minute, until: Minute) 
   false
 }
 
+// Says that the pass's satellite is in contact between the pass and the order's cutoff.
+fn is_in_time(world: Simulation, id: PassId, order: Order) -> Bool {
+  pass = world.desk.timetable.passes[id]
+  has_contact(world, pass.satellite, pass.at, min(order.due + 1, world.desk.timetable.end))
+}
+
 // Returns each cell that's worth a picture by this pass, with its value.
 fn Auditor.outstanding(self, world: Simulation, pass: PassId, now: Minute) -> List<(Cell, Int)> {
   book = world.desk.ledger.book
   book.owners.filter_map((cell, owner) => {
     if @confirmed.has(cell) { return none }
+    order = book.orders[owner]
     is_held = @requests.any((other, request) => {
       wait = if request.is_accepted { world.desk.patience } else { 0 }
       other != pass
         and request.strip.has(cell)
         and not request.is_canceling
         and now < world.desk.timetable.passes[other].at + wait
+        and (is_in_time(world, other, order) or not is_in_time(world, pass, order))
     })
 
-    if is_held { none } else { (cell, Int(book.orders[owner].value)) }
+    if is_held { none } else { (cell, Int(order.value)) }
   })
 }
 

@@ -72,7 +72,7 @@ fn Planner.held_by_others(self, pass: PassId, now: Minute) -> List<Strip> {
     invariant every cell: Cell {
       if band.has(cell) {
         strips.any(strip => strip.has(cell)) == any seen in 0..@bookings.size {
-          seen != pass and not _rest.has(seen) and @situation(now).holds(seen, cell)
+          not _rest.has(seen) and @situation(now).holds_against(seen, pass, cell)
         }
       }
     }

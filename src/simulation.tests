@@ -28,6 +28,7 @@ fn campaign(clouds: Percent, faults: Faults, seed: Int, hours: Int) -> Campaign 
 type FewSatellites = Int where 1 <= it <= 4
 type FewMinutes = Int where 1 <= it <= 6
 type Delay = Int where 1 <= it <= 600
+type Due = Int where 0 <= it <= 40 * hour
 
 test "the rules hold in any weather, on any network" (
   clouds: Percent,
@@ -36,10 +37,13 @@ test "the rules hold in any weather, on any network" (
   patience: Delay,
   satellites: FewSatellites,
   contact_length: FewMinutes,
+  dues: [Due; 3],
   seed: Int,
 ) {
+  var book = orders.parse(farms)
+  for index, due in dues { book.orders[index].due = due }
   faults = Faults { loss: odds.0, outages: odds.1, late: odds.2, echoes: odds.3, max_delay }
-  _ = audit(Campaign {
+  _ = auditor.audit(book, Campaign {
     ..campaign(clouds, faults, seed, 20),
     fleet: Fleet { satellites, contact_period: 2 * hour, contact_length },
     patience,

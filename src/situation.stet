@@ -17,8 +17,8 @@ pub spec data Situation {
   now: Minute,
 }
 
-// Says that this pass keeps other passes away from the cell.
-pub spec fn Situation.holds(self, pass: Int, cell: Cell) -> Bool {
+// Says that the desk is still counting on this pass to picture the cell.
+spec fn Situation.counts_on(self, pass: Int, cell: Cell) -> Bool {
   booking = @bookings.get(pass) else return false
   flight = @timetable.passes.get(pass) else return false
   match booking.stage {
@@ -28,8 +28,25 @@ pub spec fn Situation.holds(self, pass: Int, cell: Cell) -> Bool {
   }
 }
 
+// Says that the pass's report time is at or before the cutoff of the cell's order.
+pub spec fn Situation.is_in_time(self, pass: Int, cell: Cell) -> Bool {
+  flight = @timetable.passes.get(pass) else return false
+  contacts = @timetable.contacts.get(flight.satellite) else return false
+  owner = @ledger.book.owners.get(cell) else return false
+  order = @ledger.book.orders.get(owner) else return false
+  cutoff = min(order.due, @timetable.end - 1)
+  any minute in flight.at..=cutoff { contacts.includes(minute) }
+}
+
+// Says that the holder's booking keeps the pass away from the cell.
+pub spec fn Situation.holds_against(self, holder: Int, pass: PassId, cell: Cell) -> Bool {
+  holder != pass
+    and @counts_on(holder, cell)
+    and (@is_in_time(holder, cell) or not @is_in_time(pass, cell))
+}
+
 pub spec fn Situation.is_held_by_another(self, pass: PassId, cell: Cell) -> Bool {
-  any other in 0..@bookings.size { other != pass and @holds(other, cell) }
+  any other in 0..@bookings.size { @holds_against(other, pass, cell) }
 }
 
 spec fn Situation.ordered_value(self, cell: Cell) -> Int {
