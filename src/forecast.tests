@@ -85,8 +85,9 @@ test "with no cloud and no faults, a rehearsal from any time matches the real ru
 }
 
 test "orders that are called endangered are missed far more often than those that aren't" {
+  set_time_limit(120s)
   var warned = List<Bool>(), reassured = List<Bool>()
-  for seed in 0..100 {
+  for seed in 0..1000 {
     var world = start(rough, seed)
     while world.now < 12 * hour { _ = world.step() }
     outlook = make(world.desk, world.now, rough, 20, seed)

@@ -38,7 +38,7 @@ pub fn Planner.new(take book: Book, take timetable: Timetable, patience: Minute)
   Planner { timetable, patience, ledger: Ledger(book), bookings }
 }
 
-// Returns the strip that this pass keeps other passes away from. A request that's still
+// Returns the strip that this pass may keep other passes away from. A request that's still
 // unacknowledged when its pass comes was probably lost, so the desk doesn't wait for its report.
 fn Planner.held_by(self, pass: PassId, now: Minute) -> Strip? {
   flies_at = @timetable.passes[pass].at
@@ -59,37 +59,45 @@ spec fn Planner.situation(self, now: Minute) -> Situation {
   }
 }
 
-fn Planner.held_by_others(self, pass: PassId, now: Minute) -> List<Strip> {
-  claim every cell: Cell {
+data Hold { pass: PassId, strip: Strip }
+
+fn Planner.held_by_others(self, pass: PassId, now: Minute) -> List<Hold> {
+  claim every cell: Cell, other: Int {
     if @timetable.passes[pass].reach.band().has(cell) {
-      result.any(strip => strip.has(cell)) == @situation(now).is_held_by_another(pass, cell)
+      result.any(hold => hold.pass == other and hold.strip.has(cell))
+        == (other != pass and @situation(now).counts_on(other, cell))
     }
   }
 
   band = @timetable.passes[pass].reach.band()
-  var strips = List<Strip>()
+  var holds = List<Hold>()
   for other in @in_hand {
-    invariant every cell: Cell {
+    invariant every cell: Cell, seen: Int {
       if band.has(cell) {
-        strips.any(strip => strip.has(cell)) == any seen in 0..@bookings.size {
-          not _rest.has(seen) and @situation(now).holds_against(seen, pass, cell)
-        }
+        holds.any(hold => hold.pass == seen and hold.strip.has(cell))
+          == (seen != pass and not _rest.has(seen) and @situation(now).counts_on(seen, cell))
       }
     }
 
     if other != pass and @held_by(other, now) is some(strip) and strip.shares_columns(band) {
-      strips.push(strip)
+      holds.push(Hold { pass: other, strip })
     }
   }
 
-  strips
+  holds
+}
+
+// A booking that would report too late for the cell's order gives way to a pass that's in time.
+fn Planner.keeps_away(self, hold: Hold, pass: PassId, cell: Cell, due: Minute) -> Bool {
+  hold.strip.has(cell)
+    and (@timetable.is_in_time(hold.pass, due) or not @timetable.is_in_time(pass, due))
 }
 
 // Returns the outstanding value of each cell within the pass's reach.
 fn Planner.outstanding(self, pass: PassId, now: Minute) -> Worth {
   claim @situation(now).is_listed_in(pass, result)
 
-  held = @held_by_others(pass, now)
+  holds = @held_by_others(pass, now)
   var worth = Worth()
   cells = @timetable.passes[pass].reach.band().cells()
   for at, cell in cells {
@@ -99,7 +107,8 @@ fn Planner.outstanding(self, pass: PassId, now: Minute) -> Worth {
     }
 
     order = @ledger.book.order_at(cell) else continue
-    if @ledger.delivered.has(cell) or held.any(strip => strip.has(cell)) { continue }
+    if @ledger.delivered.has(cell) { continue }
+    if holds.any(hold => @keeps_away(hold, pass, cell, order.due)) { continue }
     worth[cell] = order.value
   }
 

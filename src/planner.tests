@@ -130,3 +130,53 @@ test "a pass is sent its commands, however often it has been given new work" {
     desk.hear(0, :canceled(revision), revision)
   }
 }
+
+// Pass 0 flies at minute 10 and pass 1 at minute 100, and each reports at the time that's given.
+// Either can picture the whole map, where the north is due at minute 120 and the south at 180.
+fn rival_passes(reports_at: [Minute], end: Minute = 400) -> Planner {
+  book = orders.parse("order a 1 2 North\norder b 1 3 South\nmap\na\nb")
+  reach = Reach { west: 0, east: 1, rows: 2, swath: 1, max_length: 2 }
+  passes = [Pass { satellite: 0, at: 10, reach }, Pass { satellite: 1, at: 100, reach }]
+  contacts = reports_at.map(period => Contacts { first: 0, period, length: 1 })
+  Planner(book, Timetable { passes, contacts, end }, 400)
+}
+
+const whole = Strip { west: 0, east: 1, north: 0, south: 2 }
+const north = Strip { ..whole, south: 1 }
+const south = Strip { ..whole, north: 1 }
+
+test "a booking gives up just the cells that it's too late for, to a pass that isn't" {
+  (booked_reports_at, other_reports_at, end, taken_over) = each(
+    (120, 110, 400, none),
+    (121, 120, 400, some(north)),
+    (130, 121, 400, none),
+    (181, 121, 400, some(south)),
+    (181, 120, 400, some(whole)),
+    (190, 181, 400, none),
+    (110, 109, 111, none),
+    (110, 109, 110, some(whole)),
+    (111, 110, 110, none),
+  )
+
+  (is_accepted, now) = each((false, 0), (true, 0), (true, 50))
+  var desk = rival_passes([booked_reports_at, other_reports_at], end)
+  expect desk.commands(0, 0) == [:capture(1, whole)]
+  if is_accepted { desk.hear(0, :accepted(1), 0) }
+  _ = desk.commands(1, now)
+  expect desk.bookings[1].wanted() == taken_over
+}
+
+test "a timely booking isn't canceled for a late one, which goes only if it has nothing left" {
+  (reports_at, is_canceled) = each((180, false), (181, true))
+  var desk = rival_passes([reports_at, 120])
+  _ = desk.commands(0, 0)
+  _ = desk.commands(1, 0)
+  expect desk.commands(1, 0) == [:capture(1, if is_canceled { whole } else { north })]
+  expect desk.commands(0, 0) == [if is_canceled { :cancel(1) } else { :capture(1, whole) }]
+}
+
+test "a pass that flies in a minute of contact can report in that minute" {
+  var desk = rival_passes([110, 100], end: 101)
+  _ = desk.commands(0, 0)
+  expect desk.commands(1, 0) == [:capture(1, whole)]
+}

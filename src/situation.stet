@@ -18,7 +18,7 @@ pub spec data Situation {
 }
 
 // Says that the desk is still counting on this pass to picture the cell.
-spec fn Situation.counts_on(self, pass: Int, cell: Cell) -> Bool {
+pub spec fn Situation.counts_on(self, pass: Int, cell: Cell) -> Bool {
   booking = @bookings.get(pass) else return false
   flight = @timetable.passes.get(pass) else return false
   match booking.stage {
@@ -29,7 +29,7 @@ spec fn Situation.counts_on(self, pass: Int, cell: Cell) -> Bool {
 }
 
 // Says that the pass's report time is at or before the cutoff of the cell's order.
-pub spec fn Situation.is_in_time(self, pass: Int, cell: Cell) -> Bool {
+spec fn Situation.is_in_time(self, pass: Int, cell: Cell) -> Bool {
   flight = @timetable.passes.get(pass) else return false
   contacts = @timetable.contacts.get(flight.satellite) else return false
   owner = @ledger.book.owners.get(cell) else return false
@@ -39,7 +39,7 @@ pub spec fn Situation.is_in_time(self, pass: Int, cell: Cell) -> Bool {
 }
 
 // Says that the holder's booking keeps the pass away from the cell.
-pub spec fn Situation.holds_against(self, holder: Int, pass: PassId, cell: Cell) -> Bool {
+spec fn Situation.holds_against(self, holder: Int, pass: PassId, cell: Cell) -> Bool {
   holder != pass
     and @counts_on(holder, cell)
     and (@is_in_time(holder, cell) or not @is_in_time(pass, cell))

@@ -42,6 +42,13 @@ pub fn Timetable.first_pass_from(self, time: Minute) -> Size {
   @passes.partition_point(pass => pass.at < time)
 }
 
+// Says whether the pass can report by this due time, and before the fleet stops.
+pub fn Timetable.is_in_time(self, pass: Size, due: Minute) -> Bool {
+  flight = @passes[pass]
+  reports_at = @contacts[flight.satellite].next(flight.at)
+  reports_at <= due and reports_at < @end
+}
+
 pub data Fleet { satellites: Size, contact_period: Minute, contact_length: Minute }
 
 // The fleet takes these in turn, so a remainder has to be recut to suit the next satellite.
