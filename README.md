@@ -26,8 +26,10 @@ Every twelve hours it prints a coverage map and the state of each order. Here's 
 
 `#` is delivered, `+` booked, `?` flown but unconfirmed, `~` cloudy when last seen, and a letter is
 waiting. To find the endangered orders, the desk rehearses the rest of the campaign 20 times, from
-what it has heard, with made-up clouds and faults. The run ends with a map of the duplicated effort
-and its causes. The same options always print the same run.
+what it has heard, with made-up clouds and faults. Rehearsals stop at `--hours`, so an order that's
+due later than that reads `done by 24h00 in 17/20`, with the campaign's end in place of `on time`.
+The run ends with a map of the duplicated effort and its causes. The same options always print the
+same run.
 
 Rehearsals take most of the time. The valley takes under a second, and 200 by 200 cells with 20
 satellites about 40 seconds, so lower `--rehearsals` for a large map. Do that too, or raise

@@ -50,9 +50,11 @@ pub fn coverage_map(desk: Planner, now: Minute) -> Text {
   })
 }
 
-fn prospects(outlook: Forecast, order: Size) -> Text {
+// Rehearsals stop at the campaign's end, so that's all the time that an order due later is given.
+fn prospects(outlook: Forecast, order: Size, due: Minute, end: Minute) -> Text {
   verdict = if outlook.is_endangered(order) { "ENDANGERED" } else { "on track" }
-  "{verdict} (on time in {outlook.on_time[order]}/{outlook.rehearsals})"
+  goal = if due > end { "done by {clock(end)}" } else { "on time" }
+  "{verdict} ({goal} in {outlook.on_time[order]}/{outlook.rehearsals})"
 }
 
 fn standing(desk: Planner, order: Size, now: Minute, outlook: Forecast) -> Text {
@@ -62,7 +64,7 @@ fn standing(desk: Planner, order: Size, now: Minute, outlook: Forecast) -> Text 
     some(at) => "done late, at {clock(at)}"
     none if now > due => "OVERDUE"
     none if now >= desk.timetable.end => "UNFINISHED"
-    none => prospects(outlook, order)
+    none => prospects(outlook, order, due, desk.timetable.end)
   }
 }
 

@@ -69,13 +69,21 @@ test "an order is on time until the end of the minute that it's due" {
 test "an order that isn't due until after the campaign is left unfinished" {
   book = orders.parse("order a 1 9 A\nmap\na")
   desk = Planner(book, Timetable { passes: [], contacts: [], end: 60 }, 0)
-  expect standing(desk, 0, 59, outlook) == "on track (on time in 4/4)"
+  expect standing(desk, 0, 59, outlook) == "on track (done by 1h00 in 4/4)"
   expect standing(desk, 0, 60, outlook) == "UNFINISHED"
+}
+
+test "a forecast names the campaign's end only for an order that's due after it" {
+  (end, goal) = each((480, "done by 8h00"), (540, "on time"), (600, "on time"))
+  book = orders.parse("order a 1 9 A\norder b 1 9 B\nmap\nab")
+  desk = Planner(book, Timetable { passes: [], contacts: [], end }, 0)
+  expect standing(desk, 0, 0, outlook) == "on track ({goal} in 4/4)"
+  expect standing(desk, 1, 0, outlook) == "ENDANGERED ({goal} in 1/4)"
 }
 
 test "each order is given its own forecast" {
   book = orders.parse("order a 1 9 A\norder b 1 9 B\norder c 1 9 C\norder d 1 9 D\nmap\nabcd")
-  desk = Planner(book, Timetable { passes: [], contacts: [], end: 60 }, 0)
+  desk = Planner(book, Timetable { passes: [], contacts: [], end: 600 }, 0)
   rows = order_table(desk, 0, Forecast { rehearsals: 8, on_time: [8, 1, 7, 6] }).lines()
   expect rows[1..].map(row => "{row.cut_text("9h00  ").1 else row}") == [
     "on track (on time in 8/8)",

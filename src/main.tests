@@ -233,7 +233,7 @@ test "a booking that reports in the very minute that's due keeps its cells" with
 test "a booking that would report just as the campaign ends is too late" with scenarios {
   with_tool(() => {
     expect outline(plot_due(72), "--seed 2582 --hours 24 {rare_contact} {calm}") == """
-      a Plot 1 0/4 72h00 on track (on time in 1/1)
+      a Plot 1 0/4 72h00 on track (done by 24h00 in 1/1)
       a Plot 1 4/4 72h00 done at 12h29
       == Duplicated effort: 0 of 4 clear looks at ordered cells ==
       2 took a picture that was wanted
@@ -269,6 +269,25 @@ test "a late booking gives way under cloud and faults too" with scenarios {
       4 took a picture that was wanted
       commands 69 22 0 3
       replies 216 93 83 11
+      """
+  })
+}
+
+test "an order that's due after the campaign is forecast to be done by its end" with scenarios {
+  with_tool(() => {
+    book = "order a 1 24 Plot\norder b 3 25 Field\nmap\naa\nbb\n"
+    overcast = "--clouds 100 --loss 0 --outages 0 --late 0 --echoes 0"
+    expect outline(book, "--hours 24 --satellites 1 --rehearsals 3 {overcast}") == """
+      a Plot 1 0/2 24h00 ENDANGERED (on time in 0/3)
+      b Field 3 0/2 25h00 ENDANGERED (done by 24h00 in 0/3)
+      a Plot 1 0/2 24h00 ENDANGERED (on time in 0/3)
+      b Field 3 0/2 25h00 ENDANGERED (done by 24h00 in 0/3)
+      a Plot 1 0/2 24h00 UNFINISHED
+      b Field 3 0/2 25h00 UNFINISHED
+      == Duplicated effort: 0 of 0 clear looks at ordered cells ==
+      5 took a picture that was wanted
+      commands 16 0 0 0
+      replies 16 0 0 0
       """
   })
 }
