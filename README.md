@@ -68,8 +68,12 @@ The numbers are those of the rules in NOTES.md.
 - **Planning (3).** In a minute of contact, the desk reviews each of that satellite's passes over
   the next two contact periods, earliest first, and no other. A free pass gets a strip within reach
   whose outstanding value no other such strip beats, and stays idle only if none is worth anything.
-  A cell has its order's value unless it's delivered or another pass still holds it. Which of two
-  equal strips wins is only tested.
+  A cell has its order's value unless it's delivered or another booking holds it against this pass,
+  just as NOTES.md says. Which of two equal strips wins is only tested.
+- **No waiting for a late picture (7).** Say that a pass could report by an order's due time, and
+  before the fleet stops. When the desk chooses or cancels its strip, each of that order's cells has
+  its full value, unless it's delivered or booked for another pass that could too. The pass isn't
+  left idle while such a cell is within its reach, though it may be sent to a dearer strip.
 - **No cell is forgotten (6).** A reviewed pass stays idle only if each ordered cell of any value
   that it could picture is delivered, or is booked for another pass whose report isn't overdue. That
   the orders are finished in the end depends on the weather and the network, and is only tested.
@@ -100,7 +104,9 @@ An independent auditor watches whole campaigns, with generated weather, faults a
 minute, it works out every command and receipt that the desk has to send, and every picture that has
 to be taken, and counts the replies. So it covers what the proofs leave out: that the simulation
 flies each pass, calls on the desk in each minute of contact, and hands each message to a link. The
-closing account of 20 rough campaigns is compared with the auditor's own records.
+closing account of 20 rough campaigns is compared with the auditor's own records. With no cloud or
+faults, and generated fleets and due times, a small plot's cell is missed only if no pass could have
+delivered it in time.
 
 Rehearsals are compared with real runs. Where nothing is left to chance, they deliver the same cells
 at the same times. On rough networks, they have about as many unacknowledged strips on board, and as
