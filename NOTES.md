@@ -14,14 +14,18 @@ None.
    later passes.
 7. A pass that can report in time for an order is never kept from that order's cell by a booking
    that can't.
+8. Backups use only spare passes. A pass is never given one while a strip in its reach has
+   outstanding value, and no backup lowers any cell's outstanding value.
+9. A spare pass is given the strip within its reach that has the greatest backup value.
 
 ## Other rules
 - A strip is a rectangle as wide as its satellite's swath. Of equally valuable strips, the shortest
-  wins, then the westernmost, then the northernmost. A pass with nothing of value in reach is idle.
+  wins, then the westernmost, then the northernmost. A free pass with no outstanding value in reach
+  is spare, and it's idle if there's no backup value in reach either.
 - In each minute of a satellite's contact, the desk reviews its passes over the next two contact
   periods, earliest first, and repeats any command that isn't acknowledged.
-- A cell is outstanding, with its order's full value, unless it's delivered or another booking holds
-  it. A deadline doesn't by itself raise that value, and missing one doesn't lower it.
+- A cell is outstanding, with its order's full value, unless it's delivered or another ordinary
+  booking holds it. A deadline doesn't by itself raise that value, and missing one doesn't lower it.
 - An accepted strip holds its cells until `--patience` hours after its pass. One that was never
   acknowledged holds them only until its pass. One that's reported or being canceled holds none.
 - A pass's report time is its satellite's first minute of contact that isn't before the pass, by the
@@ -30,18 +34,35 @@ None.
 - A booking that isn't in time for a cell's order doesn't hold that cell against a pass that is,
   whether that pass is choosing a strip or might cancel one. This goes cell by cell, even if the
   booking is acknowledged or flown. Every other hold stands, so the late booking may be canceled.
-- A strip is canceled when it's worth nothing, or when another is worth at least twice as much and
-  there's a later minute of contact before the pass.
+- An ordinary strip is canceled when it's worth nothing, or when another is worth at least twice as
+  much and there's a later minute of contact before the pass.
+- To a pass, a cell's backup value is its order's value if `--backups` names that order, the cell
+  isn't delivered, the pass is in time for the order, and no other backup holds the cell against it.
+  Otherwise it's 0. For this, a backup holds cells by the same rules as an ordinary booking.
+- A reviewed backup that isn't being canceled becomes ordinary if its own strip has outstanding
+  value, and is judged at once as an ordinary one. That sends no command, and keeps its number, its
+  acknowledgment and the time that it was cut. An ordinary booking never becomes a backup.
+- Otherwise a backup is canceled when its strip has no backup value, or when another has any
+  outstanding value and there's a later minute of contact before the pass. It's never canceled for a
+  better backup.
+- Satellites can't tell a backup from an ordinary booking, and its picture counts like any other.
 - A picture counts even if its report is late, or it was taken in spite of a cancellation.
 - An order is on time if its last cell is confirmed by its due time, whenever it was pictured.
 - An order is endangered if at least a quarter of the rehearsals miss it.
-- The fleet stops at `--hours`, even if an order is due later. A rehearsal stops then too, and plans
-  by the same rules.
+- The fleet stops at `--hours`, even if an order is due later. A rehearsal stops then too, knows
+  which bookings are backups, and plans by the same rules.
 - In a rehearsal, an unanswered message may have been lost, or have a reply on its way, as the odds
   say. That's drawn for each pass by itself, though a real contact fails or is late for all at once.
 - A duplicate is a reported clear look at an ordered cell that an earlier reported pass saw clear.
 - A map shows `?` for a strip that was sent to a pass that has since flown, acknowledged or not,
   even where another pass has seen cloud. A strip that's being canceled isn't shown.
+- A map shows `&`, in place of any other mark, for each undelivered ordered cell in the strip of a
+  backup that's still to be flown. The log marks a capture that's a backup as the desk sends it.
+- The account of backups counts the pictures whose booking was a backup, even one being canceled,
+  when their first report came, the cells that those reports delivered, and those pictures'
+  duplicates. A look is both of those if its report overtakes an earlier pass's.
+- `--backups` takes its letters in any order, with repeats. It's a bad option if it's empty, or has
+  a character that isn't an order's letter.
 - A lost message may still turn up as an echo, so `--loss 100` stops everything only with
   `--echoes 0`. A late or echoed reply may reach the desk between contacts.
 - Once every cell is delivered, only the closing bulletin is printed.
