@@ -5,9 +5,14 @@ import ./minutes { Minute }
 
 pub type Stage = free | requested(Strip) | accepted(Strip) | canceling(Strip) | reported
 
+// A backup is a second chance at cells that other passes are booked for. Only the desk knows which
+// kind a booking is.
+pub type Kind = ordinary | backup
+
 pub type Booking {
   pub readonly revision: Size = 0,       // how many strips the pass has been given
   pub readonly assigned_at: Minute = 0,  // when it was given the latest
+  pub readonly kind: Kind = :ordinary,   // of the latest
   pub readonly stage: Stage = :free,
   pub readonly on_board: Strip? = none,  // the latest, if the satellite has said that it loaded it
   canceled_at: Minute = 0,               // when the latest cancellation began
@@ -23,14 +28,17 @@ pub fn Booking.wanted(self) -> Strip? {
   }
 }
 
-pub fn Booking.assign(edit self, strip: Strip, now: Minute) {
+pub fn Booking.assign(edit self, strip: Strip, now: Minute, kind: Kind = :ordinary) {
   proved require @stage is :free
 
   @revision += 1
   @assigned_at = now
+  @kind = kind
   @stage = :requested(strip)
   @on_board = none
 }
+
+pub fn Booking.make_ordinary(edit self) { @kind = :ordinary }
 
 // Even a request that was never acknowledged has to be canceled, since it may have arrived.
 pub fn Booking.cancel(edit self, now: Minute) {

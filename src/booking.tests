@@ -55,3 +55,28 @@ test "a canceled strip's request went unanswered until the cancellation, unless 
   booking.hear(:accepted(1))
   expect booking.on_board is none and booking.unanswered_at(9) == :capture(2, second)
 }
+
+test "a backup that's made ordinary is as if it had been so from the start" {
+  var backup = Booking(), ordinary = Booking()
+  backup.assign(first, 5, :backup)
+  ordinary.assign(first, 5)
+  if each(false, true) {
+    backup.hear(:accepted(1))
+    ordinary.hear(:accepted(1))
+  }
+
+  expect backup.kind is :backup and backup.unacknowledged() == ordinary.unacknowledged()
+  backup.make_ordinary()
+  expect backup == ordinary
+}
+
+test "a booking keeps its kind while it's being canceled, and the next has its own" {
+  (kind, next_kind) = (each(Kind.all), each(Kind.all))
+  var booking = Booking()
+  booking.assign(first, 0, kind)
+  booking.cancel(0)
+  expect booking.kind == kind
+  booking.hear(:canceled(1))
+  booking.assign(second, 1, next_kind)
+  expect booking.kind == next_kind
+}

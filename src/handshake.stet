@@ -1,7 +1,7 @@
 // Proves that the desk and a satellite agree about a pass, whatever the network does. It joins the
 // real Booking and Slot by the worst network: anything that was ever sent may arrive at any later
 // time, any number of times, or never. The program itself doesn't run this module.
-import ./booking { Booking }
+import ./booking { Booking, Kind }
 import ./grid { Cell, Picture, Strip }
 import ./messages { Command, Reply }
 import ./minutes { Minute }
@@ -78,7 +78,8 @@ spec fn is_blank(satellite: Slot, taken: [Picture]) -> Bool {
 pub fn Handshake.new() -> Handshake { Handshake {} }
 
 pub type Event =
-  | assign(Strip, Minute)
+  | assign(Strip, Minute, Kind)
+  | make_ordinary
   | cancel(Minute)
   | send_command
   | send_receipt
@@ -90,7 +91,8 @@ pub type Event =
 // An event that can't happen yet does nothing.
 pub fn Handshake.step(edit self, event: Event) {
   match event {
-    :assign(strip, now) => if @desk.stage is :free { @desk.assign(strip, now) }
+    :assign(strip, now, kind) => if @desk.stage is :free { @desk.assign(strip, now, kind) }
+    :make_ordinary => @desk.make_ordinary()
     :cancel(now) => @desk.cancel(now)
     :send_command => if @desk.unacknowledged() is some(command) { @commands.push(command) }
     :send_receipt => @commands.push(:receipt)
@@ -109,13 +111,13 @@ test "a pass is given other work, and then its first request turns up" {
   first = Strip { west: 0, east: 1, north: 0, south: 1 }
   second = Strip { west: 1, east: 2, north: 0, south: 1 }
   events: List<Event> = [
-    :assign(first, 0),
+    :assign(first, 0, :backup),
     :send_command,
     :cancel(0),
     :send_command,
     :command_arrives(1),
     :reply_arrives(0),
-    :assign(second, 1),
+    :assign(second, 1, :ordinary),
     :send_command,
     :command_arrives(2),
     :command_arrives(0),
