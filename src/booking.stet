@@ -40,6 +40,10 @@ pub fn Booking.assign(edit self, strip: Strip, now: Minute, kind: Kind = :ordina
 
 pub fn Booking.make_ordinary(edit self) { @kind = :ordinary }
 
+pub spec fn Booking.is_same_but_for_kind(self, other: Booking) -> Bool {
+  self == Booking { ..other, kind: @kind }
+}
+
 // Even a request that was never acknowledged has to be canceled, since it may have arrived.
 pub fn Booking.cancel(edit self, now: Minute) {
   strip = @wanted() else return

@@ -7,6 +7,7 @@ pub data Order {
   name: Text,
   value: u32,  // of each of its cells
   due: Minute,
+  gets_backups: Bool = false,
 }
 
 // `owners` gives each ordered cell's position in `orders`.
@@ -17,6 +18,8 @@ pub fn Book.order_at(self, cell: Cell) -> read Order? { @orders[try @owners.get(
 pub fn Book.cells_of(self, order: Size) -> List<Cell> {
   @owners.filter_map((cell, owner) => if owner == order { cell } else { none })
 }
+
+pub fn Book.has_backups(self) -> Bool { @orders.any(order => order.gets_backups) }
 
 pub table Problem | message: Str {
   bad_order       | "expected `order LETTER VALUE DUE NAME`, or `map`"

@@ -1,12 +1,12 @@
 // The rules that the tasking desk follows. It knows the orders and the timetable, and learns all
 // else from the satellites' replies.
-import ./booking { Booking }
+import ./booking { Booking, Kind }
 import ./cutting { Worth, add_up, best_cut }
 import ./grid { Cell, Picture, Strip }
 import ./ledger { Ledger, credits }
 import ./messages { Downlink, PassId, Reply, Uplink }
 import ./minutes { Minute }
-import ./orders { Book }
+import ./orders { Book, Order }
 import ./situation { Situation, strips_agree }
 import ./timetable { Pass, Timetable }
 
@@ -61,11 +61,11 @@ spec fn Planner.situation(self, now: Minute) -> Situation {
 
 data Hold { pass: PassId, strip: Strip }
 
-fn Planner.held_by_others(self, pass: PassId, now: Minute) -> List<Hold> {
+fn Planner.held_by_others(self, kind: Kind, pass: PassId, now: Minute) -> List<Hold> {
   claim every cell: Cell, other: Int {
     if @timetable.passes[pass].reach.band().has(cell) {
       result.any(hold => hold.pass == other and hold.strip.has(cell))
-        == (other != pass and @situation(now).counts_on(other, cell))
+        == (other != pass and @situation(now).counts_on(kind, other, cell))
     }
   }
 
@@ -75,11 +75,12 @@ fn Planner.held_by_others(self, pass: PassId, now: Minute) -> List<Hold> {
     invariant every cell: Cell, seen: Int {
       if band.has(cell) {
         holds.any(hold => hold.pass == seen and hold.strip.has(cell))
-          == (seen != pass and not _rest.has(seen) and @situation(now).counts_on(seen, cell))
+          == (seen != pass and not _rest.has(seen) and @situation(now).counts_on(kind, seen, cell))
       }
     }
 
-    if other != pass and @held_by(other, now) is some(strip) and strip.shares_columns(band) {
+    if other == pass or @bookings[other].kind != kind { continue }
+    if @held_by(other, now) is some(strip) and strip.shares_columns(band) {
       holds.push(Hold { pass: other, strip })
     }
   }
@@ -93,26 +94,50 @@ fn Planner.keeps_away(self, hold: Hold, pass: PassId, cell: Cell, due: Minute) -
     and (@timetable.is_in_time(hold.pass, due) or not @timetable.is_in_time(pass, due))
 }
 
-// Returns the outstanding value of each cell within the pass's reach.
-fn Planner.outstanding(self, pass: PassId, now: Minute) -> Worth {
-  claim @situation(now).is_listed_in(pass, result)
+fn Planner.may_back_up(self, pass: PassId, order: Order) -> Bool {
+  order.gets_backups and @timetable.is_in_time(pass, order.due)
+}
 
-  holds = @held_by_others(pass, now)
+// Returns what each cell within the pass's reach is worth to a booking of this kind: its
+// outstanding value or its backup value. Only bookings of the same kind hold it.
+fn Planner.worth(self, kind: Kind, pass: PassId, now: Minute) -> Worth {
+  claim @situation(now).is_listed_in(kind, pass, result)
+
+  holds = @held_by_others(kind, pass, now)
   var worth = Worth()
   cells = @timetable.passes[pass].reach.band().cells()
   for at, cell in cells {
     invariant every seen: Cell {
       (worth.get(seen) else 0)
-        == if cells[..at].has(seen) { @situation(now).cell_value(pass, seen) } else { 0 }
+        == if cells[..at].has(seen) { @situation(now).cell_value(kind, pass, seen) } else { 0 }
     }
 
     order = @ledger.book.order_at(cell) else continue
     if @ledger.delivered.has(cell) { continue }
+    if kind is :backup and not @may_back_up(pass, order) { continue }
     if holds.any(hold => @keeps_away(hold, pass, cell, order.due)) { continue }
     worth[cell] = order.value
   }
 
   worth
+}
+
+// Returns none if no strip within the pass's reach is worth anything.
+fn Planner.best_strip(self, kind: Kind, pass: PassId, now: Minute) -> Strip? {
+  worth = @worth(kind, pass, now)
+  proof strips_agree(@situation(now), kind, pass, worth)
+  best_cut(worth, @timetable.passes[pass].reach)?.strip
+}
+
+fn Planner.has_value(self, kind: Kind, pass: PassId, strip: Strip, now: Minute) -> Bool {
+  worth = @worth(kind, pass, now)
+  proof strips_agree(@situation(now), kind, pass, worth)
+  add_up(worth, strip) > 0
+}
+
+fn Planner.has_later_contact(self, pass: PassId, now: Minute) -> Bool {
+  flight = @timetable.passes[pass]
+  @timetable.contacts[flight.satellite].next(now + 1) < flight.at
 }
 
 // A cancellation whose acknowledgment is lost wastes the pass. So a strip that's still worth
@@ -122,13 +147,19 @@ fn Planner.should_cancel(self, pass: PassId, strip: Strip, now: Minute) -> Bool 
   proved require @situation(now).can_reach(pass, strip)
   claim result == @situation(now).should_give_up(pass, strip)
 
-  Pass { satellite, at, reach } = @timetable.passes[pass]
-  worth = @outstanding(pass, now)
-  proof strips_agree(@situation(now), pass, worth)
+  worth = @worth(:ordinary, pass, now)
+  proof strips_agree(@situation(now), :ordinary, pass, worth)
   value = add_up(worth, strip)
   if value == 0 { return true }
-  if @timetable.contacts[satellite].next(now + 1) >= at { return false }
-  best_cut(worth, reach) is some(cut) and cut.value >= 2 * value
+  if not @has_later_contact(pass, now) { return false }
+  best_cut(worth, @timetable.passes[pass].reach) is some(cut) and cut.value >= 2 * value
+}
+
+// A backup makes way for any outstanding work that there's time to send, but not for a better
+// backup.
+fn Planner.should_cancel_backup(self, pass: PassId, strip: Strip, now: Minute) -> Bool {
+  not @has_value(:backup, pass, strip, now)
+    or @has_later_contact(pass, now) and @best_strip(:ordinary, pass, now) is not none
 }
 
 // Returns what a pass's booking should become, now that its satellite is in contact.
@@ -137,13 +168,22 @@ fn Planner.reviewed(self, pass: PassId, now: Minute) -> Booking {
 
   var booking = @bookings[pass]
   if booking.stage is :free {
-    worth = @outstanding(pass, now)
-    proof strips_agree(@situation(now), pass, worth)
-    if best_cut(worth, @timetable.passes[pass].reach) is some(cut) {
-      booking.assign(cut.strip, now)
+    if @best_strip(:ordinary, pass, now) is some(strip) {
+      booking.assign(strip, now)
+    } else if @ledger.book.has_backups() and @best_strip(:backup, pass, now) is some(strip) {
+      booking.assign(strip, now, :backup)
     }
-  } else if booking.wanted() is some(strip) and @should_cancel(pass, strip, now) {
-    booking.cancel(now)
+  } else if booking.wanted() is some(strip) {
+    if booking.kind is :backup and @has_value(:ordinary, pass, strip, now) {
+      booking.make_ordinary()
+    }
+
+    is_given_up = match booking.kind {
+      :ordinary => @should_cancel(pass, strip, now)
+      :backup => @should_cancel_backup(pass, strip, now)
+    }
+
+    if is_given_up { booking.cancel(now) }
   }
 
   booking

@@ -180,3 +180,112 @@ test "a pass that flies in a minute of contact can report in that minute" {
   _ = desk.commands(0, 0)
   expect desk.commands(1, 0) == [:capture(1, whole)]
 }
+
+// Five satellites each have one pass, at minutes 100 to 500, which can picture one whole column.
+// They're in contact for the first 60 of every 300 minutes, and the dear order is due when given.
+fn desk_with_backups(letters: Str, dear_due: Minute = 900) -> Planner {
+  var book = farms(1)
+  book.orders[0].due = dear_due
+  book.orders[1].due = 900
+  for edit order in book.orders { order.gets_backups = letters.has(order.letter) }
+  reach = Reach { west: 0, east: 2, rows: 3, swath: 1, max_length: 3 }
+  passes = List.filled_by(5, satellite => Pass { satellite, at: 100 * (satellite + 1), reach })
+  contacts = List.filled(5, Contacts { first: 0, period: 300, length: 60 })
+  Planner(book, Timetable { passes, contacts, end: 1000 }, 50)
+}
+
+// Reviews the passes in this order, and returns how each is then booked.
+fn Planner.plan(edit self, passes: [PassId], now: Minute) -> List<(Kind, Strip)?> {
+  for pass in passes { _ = @contact(pass, now) }
+  passes.map(pass => @bookings[pass].wanted().map(strip => (@bookings[pass].kind, strip)))
+}
+
+fn cloudy_rows(strip: Strip, rows: Int) -> Reply {
+  :report(Picture { strip, clear: Strip { ..strip, north: rows }.cells() })
+}
+
+test "spare passes back up the named orders, dearest first and once each" {
+  (letters, backups) = each(
+    ("ab", [some(dear), some(cheap), none]),
+    ("b", [some(cheap), none, none]),
+    ("", [none, none, none]),
+  )
+
+  var desk = desk_with_backups(letters)
+  expect desk.plan([0, 1], 0) == [(:ordinary, dear), (:ordinary, cheap)]
+  expect desk.plan([2, 3, 4], 0) == backups.map(backup => backup.map(strip => (Kind.backup, strip)))
+}
+
+test "a pass backs up only an order that it's in time for" {
+  (due, strip) = each((600, dear), (599, cheap))
+  var desk = desk_with_backups("ab", due)
+  _ = desk.plan([0, 1], 0)
+  expect desk.plan([3], 0) == [(:backup, strip)]
+}
+
+test "a backup holds its cells against another until its pass, or for longer once accepted" {
+  (is_accepted, now, is_held) =
+    each((false, 99, true), (false, 100, false), (true, 149, true), (true, 150, false))
+  var desk = desk_with_backups("a")
+  expect desk.plan([2, 3, 0], 0)[2] == (:backup, dear)
+  if is_accepted { desk.hear(0, :accepted(1), 1) }
+  expect (desk.plan([4], now) == [none]) == is_held
+}
+
+test "a backup doesn't keep an ordinary booking from a cloudy cell" {
+  var desk = desk_with_backups("a")
+  _ = desk.plan([0, 3, 4], 0)
+  desk.hear(0, cloudy_rows(dear, 3), 150)
+  expect desk.plan([1, 4], 150) == [(:ordinary, dear), (:backup, dear)]
+}
+
+test "a backup whose strip is outstanding again becomes ordinary, with no new command" {
+  var desk = desk_with_backups("a")
+  _ = desk.plan([0, 3, 4], 0)
+  desk.hear(4, :accepted(1), 1)
+  desk.hear(0, cloudy_rows(dear, 1), 300)
+  expect desk.commands(4, 300).is_empty()
+  booking = desk.bookings[4]
+  expect booking.kind is :ordinary and booking.stage == :accepted(dear)
+  expect booking.revision == 1 and booking.assigned_at == 0
+}
+
+test "a backup that becomes ordinary is judged at once by the usual rule" {
+  var desk = desk_with_backups("b")
+  _ = desk.plan([0, 1, 4], 0)
+  desk.hear(0, cloudy_rows(dear, 3), 300)
+  desk.hear(1, cloudy_rows(cheap, 3), 300)
+  expect desk.commands(4, 300) == [:cancel(1)] and desk.bookings[4].kind is :ordinary
+}
+
+test "a backup of delivered cells is canceled, and its pass waits for the acknowledgment" {
+  var desk = desk_with_backups("ab")
+  _ = desk.plan([0, 3, 4], 0)
+  desk.hear(0, all_clear(dear), 300)
+  for now in 359..400 { expect desk.commands(4, now) == [:cancel(1)] }
+  desk.hear(4, :canceled(1), 399)
+  expect desk.plan([4], 399) == [(:backup, cheap)] and desk.bookings[4].revision == 2
+}
+
+test "a backup makes way for any outstanding value, if there's time to send that" {
+  (now, command) = each((358, Command.cancel(1)), (359, :capture(1, dear)))
+  var desk = desk_with_backups("a")
+  _ = desk.plan([3, 0, 4], 0)
+  desk.hear(0, cloudy_rows(cheap, 1), 300)
+  expect desk.commands(4, now) == [command] and desk.bookings[4].kind is :backup
+}
+
+test "a backup isn't canceled for a better one" {
+  var desk = desk_with_backups("ab")
+  expect desk.plan([2, 3, 0, 4], 0)[2..] == [(:backup, dear), (:backup, cheap)]
+  expect desk.plan([4, 1], 100) == [(:backup, cheap), (:backup, dear)]
+}
+
+test "a backup that's being canceled stays a backup, and holds nothing" {
+  var desk = desk_with_backups("a")
+  _ = desk.plan([0, 3, 4], 0)
+  desk.bookings[4].cancel(0)
+  expect desk.plan([1], 0) == [(:backup, dear)]
+  desk.hear(0, cloudy_rows(dear, 3), 300)
+  expect desk.commands(4, 300) == [:cancel(1)] and desk.bookings[4].kind is :backup
+}

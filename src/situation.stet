@@ -1,6 +1,6 @@
 // What the desk has to do with a pass, in the terms of NOTES.md. Only claims use this module. It
 // calls none of the planner's code, so that one slip can't change both.
-import ./booking { Booking }
+import ./booking { Booking, Kind }
 import ./cutting { Worth, row_value, strip_value }
 import ./grid { Cell, Strip }
 import ./ledger { Ledger }
@@ -17,11 +17,11 @@ pub spec data Situation {
   now: Minute,
 }
 
-// Says that the desk is still counting on this pass to picture the cell.
-pub spec fn Situation.counts_on(self, pass: Int, cell: Cell) -> Bool {
+// Says that the desk is still counting on this pass to picture the cell, by a booking of this kind.
+pub spec fn Situation.counts_on(self, kind: Kind, pass: Int, cell: Cell) -> Bool {
   booking = @bookings.get(pass) else return false
   flight = @timetable.passes.get(pass) else return false
-  match booking.stage {
+  booking.kind == kind and match booking.stage {
     :requested(strip) => strip.has(cell) and @now < flight.at
     :accepted(strip) => strip.has(cell) and @now < flight.at + @patience
     :free | :canceling(_) | :reported => false
@@ -39,14 +39,14 @@ spec fn Situation.is_in_time(self, pass: Int, cell: Cell) -> Bool {
 }
 
 // Says that the holder's booking keeps the pass away from the cell.
-spec fn Situation.holds_against(self, holder: Int, pass: PassId, cell: Cell) -> Bool {
+spec fn Situation.holds_against(self, kind: Kind, holder: Int, pass: PassId, cell: Cell) -> Bool {
   holder != pass
-    and @counts_on(holder, cell)
+    and @counts_on(kind, holder, cell)
     and (@is_in_time(holder, cell) or not @is_in_time(pass, cell))
 }
 
-pub spec fn Situation.is_held_by_another(self, pass: PassId, cell: Cell) -> Bool {
-  any other in 0..@bookings.size { @holds_against(other, pass, cell) }
+pub spec fn Situation.is_held_by_another(self, kind: Kind, pass: PassId, cell: Cell) -> Bool {
+  any other in 0..@bookings.size { @holds_against(kind, other, pass, cell) }
 }
 
 spec fn Situation.ordered_value(self, cell: Cell) -> Int {
@@ -54,20 +54,35 @@ spec fn Situation.ordered_value(self, cell: Cell) -> Int {
   @ledger.book.orders.get(owner)?.value else 0
 }
 
-// What a picture of this cell by this pass is worth.
-pub spec fn Situation.cell_value(self, pass: PassId, cell: Cell) -> Int {
+spec fn Situation.gets_backups(self, cell: Cell) -> Bool {
+  owner = @ledger.book.owners.get(cell) else return false
+  @ledger.book.orders.get(owner) is some(order) and order.gets_backups
+}
+
+// What a picture of this cell by this pass is worth. That's its outstanding value for an ordinary
+// booking, and its backup value for a backup.
+pub spec fn Situation.cell_value(self, kind: Kind, pass: PassId, cell: Cell) -> Int {
   claim result >= 0
 
-  if @ledger.delivered.has(cell) or @is_held_by_another(pass, cell) { return 0 }
+  if @ledger.delivered.has(cell) or @is_held_by_another(kind, pass, cell) { return 0 }
+  if kind is :backup and not (@gets_backups(cell) and @is_in_time(pass, cell)) { return 0 }
   @ordered_value(cell)
 }
 
-spec fn Situation.value_along(self, pass: PassId, row: Int, west: Int, east: Int) -> Int {
-  range_list(west, east).sum(column => @cell_value(pass, Cell { column, row }))
+spec fn Situation.value_along(
+  self,
+  kind: Kind,
+  pass: PassId,
+  row: Int,
+  west: Int,
+  east: Int,
+) -> Int {
+  range_list(west, east).sum(column => @cell_value(kind, pass, Cell { column, row }))
 }
 
-pub spec fn Situation.value(self, pass: PassId, strip: Strip) -> Int {
-  range_list(strip.north, strip.south).sum(row => @value_along(pass, row, strip.west, strip.east))
+pub spec fn Situation.value(self, kind: Kind, pass: PassId, strip: Strip) -> Int {
+  range_list(strip.north, strip.south)
+    .sum(row => @value_along(kind, pass, row, strip.west, strip.east))
 }
 
 pub spec fn Situation.can_reach(self, pass: PassId, strip: Strip) -> Bool {
@@ -75,10 +90,16 @@ pub spec fn Situation.can_reach(self, pass: PassId, strip: Strip) -> Bool {
 }
 
 // Says that no strip within the pass's reach is worth more than this.
-pub spec fn Situation.has_none_above(self, pass: PassId, limit: Int) -> Bool {
+pub spec fn Situation.has_none_above(self, kind: Kind, pass: PassId, limit: Int) -> Bool {
   every strip: Strip {
-    if @can_reach(pass, strip) { @value(pass, strip) <= limit }
+    if @can_reach(pass, strip) { @value(kind, pass, strip) <= limit }
   }
+}
+
+// Says that the strip is within reach, is worth something, and that no other is worth more.
+pub spec fn Situation.is_best(self, kind: Kind, pass: PassId, strip: Strip) -> Bool {
+  value = @value(kind, pass, strip)
+  @can_reach(pass, strip) and value > 0 and @has_none_above(kind, pass, value)
 }
 
 spec fn Situation.has_later_contact_before(self, pass: PassId) -> Bool {
@@ -89,45 +110,62 @@ spec fn Situation.has_later_contact_before(self, pass: PassId) -> Bool {
 
 // Says that the strip is worth nothing, or that there's time to send one worth twice as much.
 pub spec fn Situation.should_give_up(self, pass: PassId, strip: Strip) -> Bool {
-  value = @value(pass, strip)
-  value == 0 or @has_later_contact_before(pass) and not @has_none_above(pass, 2 * value - 1)
+  value = @value(:ordinary, pass, strip)
+  value == 0
+    or @has_later_contact_before(pass) and not @has_none_above(:ordinary, pass, 2 * value - 1)
+}
+
+// Says that the strip has no backup value, or that there's time to send one with outstanding value.
+pub spec fn Situation.should_give_up_backup(self, pass: PassId, strip: Strip) -> Bool {
+  @value(:backup, pass, strip) == 0
+    or @has_later_contact_before(pass) and not @has_none_above(:ordinary, pass, 0)
 }
 
 // Says that `after` is what the pass's booking should become when the desk reviews it.
 pub spec fn Situation.calls_for(self, pass: PassId, after: Booking) -> Bool {
   before = @bookings.get(pass) else return false
   match before.stage {
-    // It gets the best strip, and stays free only if no strip is worth anything.
+    // It gets the best strip, which is a backup only if none has outstanding value. It stays free
+    // only if none has backup value either.
     :free => match after.stage {
-      :requested(strip) => @can_reach(pass, strip)
-        and @value(pass, strip) > 0
-        and @has_none_above(pass, @value(pass, strip))
+      :requested(strip) => @is_best(after.kind, pass, strip)
+        and (after.kind is :ordinary or @has_none_above(:ordinary, pass, 0))
         and after.revision > before.revision
-      :free => @has_none_above(pass, 0)
+      :free => @has_none_above(:ordinary, pass, 0) and @has_none_above(:backup, pass, 0)
       else => false
     }
 
-    :requested(strip) | :accepted(strip) => if @should_give_up(pass, strip) {
-      after.stage == :canceling(strip) and after.revision == before.revision
-    } else {
-      after == before
+    :requested(strip) | :accepted(strip) => {
+      is_ordinary = before.kind is :ordinary or @value(:ordinary, pass, strip) > 0
+      is_given_up = if is_ordinary {
+        @should_give_up(pass, strip)
+      } else {
+        @should_give_up_backup(pass, strip)
+      }
+
+      (after.kind is :ordinary) == is_ordinary
+        and if is_given_up {
+          after.stage == :canceling(strip) and after.revision == before.revision
+        } else {
+          after.is_same_but_for_kind(before)
+        }
     }
     :canceling(_) | :reported => after == before
   }
 }
 
 // Says that `worth` has the value of each cell in the pass's band.
-pub spec fn Situation.is_listed_in(self, pass: PassId, worth: Worth) -> Bool {
+pub spec fn Situation.is_listed_in(self, kind: Kind, pass: PassId, worth: Worth) -> Bool {
   @timetable.passes.get(pass) is some(flight) and every cell: Cell {
-    if flight.reach.band().has(cell) { (worth.get(cell) else 0) == @cell_value(pass, cell) }
+    if flight.reach.band().has(cell) { (worth.get(cell) else 0) == @cell_value(kind, pass, cell) }
   }
 }
 
-pub proof fn strips_agree(situation: Situation, pass: PassId, worth: Worth) {
-  require situation.is_listed_in(pass, worth)
+pub proof fn strips_agree(situation: Situation, kind: Kind, pass: PassId, worth: Worth) {
+  require situation.is_listed_in(kind, pass, worth)
   claim every strip: Strip {
     if situation.can_reach(pass, strip) {
-      strip_value(worth, strip) == situation.value(pass, strip)
+      strip_value(worth, strip) == situation.value(kind, pass, strip)
     }
   }
 }
@@ -146,7 +184,7 @@ spec fn Situation.could_meet_deadline(self, pass: Int, cell: Cell) -> Bool {
 // deadline, a cell has its full value until it's delivered, or booked for another pass that could.
 pub proof fn never_waits_in_vain(situation: Situation, pass: PassId, cell: Cell) {
   require situation.could_meet_deadline(pass, cell)
-  claim situation.cell_value(pass, cell) == situation.ordered_value(cell)
+  claim situation.cell_value(:ordinary, pass, cell) == situation.ordered_value(cell)
     or situation.ledger.delivered.has(cell)
     or any other, booking in situation.bookings {
       other != pass
@@ -179,11 +217,11 @@ pub proof fn idles_only_when_done(
 
   // The strip is worth nothing, so neither is the cell's row, nor the cell.
   term_is_at_most_sum(strip.north, strip.south, cell.row, row => {
-    situation.value_along(pass, row, strip.west, strip.east)
+    situation.value_along(:ordinary, pass, row, strip.west, strip.east)
   })
 
   term_is_at_most_sum(strip.west, strip.east, cell.column, column => {
-    situation.cell_value(pass, Cell { column, row: cell.row })
+    situation.cell_value(:ordinary, pass, Cell { column, row: cell.row })
   })
 }
 
