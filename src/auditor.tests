@@ -12,12 +12,16 @@ pub data Request {
   strip: Strip,
   already_confirmed: List<Cell>,  // of the strip's cells, when it was cut
   already_taken: List<PassId>,    // the pictures that existed then
+  is_backup: Bool,
   is_accepted: Bool = false,
   is_canceling: Bool = false,
 }
 
 // What a satellite has heard about a pass that's still to be flown.
 pub data Load { revision: Size, strip: Strip? }
+
+// What can come of a backup.
+pub type BackupTurn = given | made_ordinary | made_ordinary_and_canceled | worthless | made_way
 
 pub data Auditor {
   requests: Map<PassId, Request> = Map(),  // not yet reported, nor canceled with an acknowledgment
@@ -33,6 +37,7 @@ pub data Auditor {
   replies_sent: Int = 0,
   reassigned: Int = 0,
   taken_in_spite_of_canceling: Int = 0,
+  backup_turns: Set<BackupTurn> = Set(),  // those that have come up
 }
 
 fn is_in_contact(world: Simulation, satellite: Size, now: Minute) -> Bool {
@@ -54,22 +59,48 @@ fn is_in_time(world: Simulation, id: PassId, order: Order) -> Bool {
   has_contact(world, pass.satellite, pass.at, min(order.due + 1, world.desk.timetable.end))
 }
 
+// Says that one of these other passes' requests holds the cell against this pass.
+fn is_held(
+  requests: Map<PassId, Request>,
+  world: Simulation,
+  pass: PassId,
+  cell: Cell,
+  now: Minute,
+) -> Bool {
+  book = world.desk.ledger.book
+  order = book.orders[book.owners[cell]]
+  requests.any((other, request) => {
+    wait = if request.is_accepted { world.desk.patience } else { 0 }
+    other != pass
+      and request.strip.has(cell)
+      and not request.is_canceling
+      and now < world.desk.timetable.passes[other].at + wait
+      and (is_in_time(world, other, order) or not is_in_time(world, pass, order))
+  })
+}
+
 // Returns each cell that's worth a picture by this pass, with its value.
 fn Auditor.outstanding(self, world: Simulation, pass: PassId, now: Minute) -> List<(Cell, Int)> {
   book = world.desk.ledger.book
+  ordinary = @requests.filter((_, request) => not request.is_backup)
   book.owners.filter_map((cell, owner) => {
-    if @confirmed.has(cell) { return none }
-    order = book.orders[owner]
-    is_held = @requests.any((other, request) => {
-      wait = if request.is_accepted { world.desk.patience } else { 0 }
-      other != pass
-        and request.strip.has(cell)
-        and not request.is_canceling
-        and now < world.desk.timetable.passes[other].at + wait
-        and (is_in_time(world, other, order) or not is_in_time(world, pass, order))
-    })
+    if @confirmed.has(cell) or is_held(ordinary, world, pass, cell, now) { return none }
+    (cell, Int(book.orders[owner].value))
+  })
+}
 
-    if is_held { none } else { (cell, Int(order.value)) }
+// Returns each cell that's worth a backup by this pass, with its value.
+fn Auditor.to_back_up(self, world: Simulation, pass: PassId, now: Minute) -> List<(Cell, Int)> {
+  book = world.desk.ledger.book
+  backups = @requests.filter((_, request) => request.is_backup)
+  book.owners.filter_map((cell, owner) => {
+    order = book.orders[owner]
+    if not order.gets_backups or @confirmed.has(cell) { return none }
+    if not is_in_time(world, pass, order) or is_held(backups, world, pass, cell, now) {
+      return none
+    }
+
+    (cell, Int(order.value))
   })
 }
 
@@ -104,21 +135,38 @@ fn best_strip(reach: Reach, outstanding: [(Cell, Int)]) -> Strip? {
 fn Auditor.review(edit self, world: Simulation, id: PassId, now: Minute) -> Command? {
   pass = world.desk.timetable.passes[id]
   outstanding = @outstanding(world, id, now)
+  to_back_up = @to_back_up(world, id, now)
   best = best_strip(pass.reach, outstanding)
   edit request = @requests.get(id) else {
-    strip = try best
+    strip = try (best else best_strip(pass.reach, to_back_up))
     @strips_given.increment(id)
     revision = @strips_given[id]
     already_confirmed = strip.cells().filter(cell => @confirmed.has(cell))
-    @requests[id] = Request { revision, strip, already_confirmed, already_taken: @taken.keys() }
+    already_taken = @taken.keys()
+    is_backup = best is none
+    @requests[id] = Request { revision, strip, already_confirmed, already_taken, is_backup }
+    if is_backup { @backup_turns.add(:given) }
     if revision > 1 { @reassigned += 1 }
     return :capture(revision, strip)
   }
 
+  if request.is_canceling { return :cancel(request.revision) }
   value = value_of(request.strip, outstanding)
-  is_outdone = best is some(other) and value_of(other, outstanding) >= 2 * value
-  if value == 0 or is_outdone and has_contact(world, pass.satellite, now + 1, pass.at) {
-    request.is_canceling = true
+  has_time = has_contact(world, pass.satellite, now + 1, pass.at)
+  if request.is_backup and value == 0 {
+    is_worthless = value_of(request.strip, to_back_up) == 0
+    request.is_canceling = is_worthless or best is not none and has_time
+    if request.is_canceling {
+      @backup_turns.add(if is_worthless { :worthless } else { :made_way })
+    }
+  } else {
+    is_outdone = best is some(other) and value_of(other, outstanding) >= 2 * value
+    request.is_canceling = value == 0 or is_outdone and has_time
+    if replace(edit request.is_backup, false) {
+      @backup_turns.add(
+        if request.is_canceling { :made_ordinary_and_canceled } else { :made_ordinary }
+      )
+    }
   }
 
   if request.is_canceling { return :cancel(request.revision) }
@@ -145,6 +193,10 @@ fn Auditor.watch_commands(edit self, world: Simulation, sent: [Uplink], now: Min
   expect sent.filter(message => message.command is not :receipt) == commands
   expect sent.filter(message => message.command is :receipt).map(message => message.pass).sorted()
     == receipts.sorted()
+  for id, request in @requests {
+    expect (world.desk.bookings[id].kind is :backup) == request.is_backup
+  }
+
   @commands_sent += sent.size
 }
 

@@ -120,7 +120,10 @@ test "where nothing is left to chance, a rehearsal from any minute matches the r
   sure = Climate { clouds: 0, faults: Faults { late: if is_late { 100 } else { 0 } } }
   fleet = Fleet { satellites, contact_period: 2 * hour, contact_length }
   campaign = Campaign { fleet, climate: sure, patience: hour, end: 8 * hour, seed }
-  var world = Simulation(orders.parse(farms), campaign), rng = chance.source(9, [])
+  var book = orders.parse(farms)
+  gets_backups = each(false, true)
+  for edit order in book.orders { order.gets_backups = gets_backups }
+  var world = Simulation(book, campaign), rng = chance.source(9, [])
   real = deliveries_by_the_end(world)
   while not world.is_over() {
     if world.step().is_empty() { continue }

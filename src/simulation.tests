@@ -1,5 +1,5 @@
 // Whole campaigns, watched by the auditor.
-import ./auditor { Auditor }
+import ./auditor { Auditor, BackupTurn }
 import ./effort
 import ./minutes { hour }
 
@@ -38,16 +38,32 @@ test "the rules hold in any weather, on any network" (
   satellites: FewSatellites,
   contact_length: FewMinutes,
   dues: [Due; 3],
+  backups: [Bool; 3],
   seed: Int,
 ) {
   var book = orders.parse(farms)
   for index, due in dues { book.orders[index].due = due }
   faults = Faults { loss: odds.0, outages: odds.1, late: odds.2, echoes: odds.3, max_delay }
-  _ = auditor.audit(book, Campaign {
+  settings = Campaign {
     ..campaign(clouds, faults, seed, 20),
     fleet: Fleet { satellites, contact_period: 2 * hour, contact_length },
     patience,
-  })
+  }
+
+  _ = auditor.audit(book, settings)
+  for index, gets_backups in backups { book.orders[index].gets_backups = gets_backups }
+  _ = auditor.audit(book, settings)
+}
+
+test "the rules hold through every turn that a backup can take" {
+  var book = orders.parse(farms), turns = Set<BackupTurn>()
+  for index in 1..3 { book.orders[index].gets_backups = true }
+  for seed in 0..20 {
+    settings = Campaign { ..campaign(50, rough, seed, 40), fleet: Fleet { ..fleet, satellites: 6 } }
+    turns.add_all(auditor.audit(book, settings).1.backup_turns)
+  }
+
+  expect turns == Set.of(BackupTurn.all)
 }
 
 test "on a rough network, cancellations both work and fail, and every cell is delivered" {
@@ -83,7 +99,8 @@ test "with no cloud or faults, a small plot's cell is missed only if no pass cou
   contact_every: ContactHours,
   contact_length: FewMinutes,
 ) {
-  plot = orders.parse("order a 1 {due} Plot\nmap\n" + "..........aa............\n".repeat(2))
+  var plot = orders.parse("order a 1 {due} Plot\nmap\n" + "..........aa............\n".repeat(2))
+  plot.orders[0].gets_backups = each(false, true)
   for seed in 0..10 {
     var world = Simulation(plot, Campaign {
       ..campaign(0, Faults {}, seed, hours),
