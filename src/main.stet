@@ -19,6 +19,7 @@ type Satellites = Int where 1 <= it <= 100
 type Rehearsals = Int where 1 <= it <= 1000
 type Interval = Int where 1 <= it <= max_hours
 type ContactMinutes = Int where 1 <= it <= hour
+type Letters = Text where not it.is_empty(), "needs at least one order's letter"
 
 // Simulates imaging satellites that map farming regions through cloud, with rare contact.
 data Options {
@@ -35,12 +36,13 @@ data Options {
   echoes: Percent = 5,                  // percent of messages that turn up again later
   max_delay: Interval = 10,             // most hours that a late or repeated message takes
   patience: Hours = 4,                  // hours to wait for a report before passing its strip on
+  backups: Letters?,                    // the orders that idle passes take backup pictures of
   every: Interval = 12,                 // hours between bulletins
   rehearsals: Rehearsals = 20,          // trial runs behind each bulletin's forecast
   log: Bool,                            // print every message and every pass too
 }
 
-Options is cli.Cli { file as "ORDERS" }
+Options is cli.Cli { file as "ORDERS", backups as "--backups LETTERS" }
 
 fn Options.campaign(self) -> Campaign {
   Campaign {
@@ -97,12 +99,18 @@ fn run(take book: Book, options: Options) {
 
 fn main() -> u8 {
   options = cli.read<Options>("cloudy") catch e { return cli.report(e) }
-  book = read_orders(options.file) catch e {
+  var book = read_orders(options.file) catch e {
     return match e {
       orders.Invalid(invalid) => {
         io.report(1, "cloudy: line {invalid.line}: {system.unquoted_line(invalid.problem.message)}")
       }
       io.Error(error) => io.report(2, "cloudy: {error}")
+    }
+  }
+
+  if options.backups is some(letters) {
+    book.back_up(letters) catch e {
+      return cli.report(cli.invalid("cloudy", "--backups: no order has the letter {e.letter}"))
     }
   }
 

@@ -43,6 +43,7 @@ test "each option reaches its own setting, in minutes" {
     echoes: 4,
     max_delay: 8,
     patience: 7,
+    backups: none,
     log: false,
   }
 
@@ -50,7 +51,7 @@ test "each option reaches its own setting, in minutes" {
 }
 
 test "with no options, five satellites have three days" {
-  expect Options { file: none, log: false }.campaign() == Campaign {
+  expect Options { file: none, backups: none, log: false }.campaign() == Campaign {
     fleet: Fleet { satellites: 5, contact_period: 240, contact_length: 5 },
     climate: Climate {
       clouds: 40,
@@ -289,5 +290,39 @@ test "an order that's due after the campaign is forecast to be done by its end" 
       commands 16 0 0 0
       replies 16 0 0 0
       """
+  })
+}
+
+const apples_and_barley =
+  "order a 1 24 Apples\norder b 3 24 Barley\nmap\n..aa......bb..\n..aa......bb..\n"
+
+test "backups are refused unless each letter is an order's" with scenarios {
+  with_tool(() => {
+    write_file("orders", apples_and_barley)
+    for (letters, problem) in [
+      ("", "needs at least one order's letter"),
+      ("ac", "no order has the letter c"),
+      ("A", "no order has the letter A"),
+      ("a.", "no order has the letter ."),
+      ("\u{161}", "no order has the letter \"\u{161}\""),  // its low byte is an a
+    ] {
+      expect run_command("orders --backups={letters}")
+        == CommandResult { exit_code: 2, stderr: "cloudy: --backups: {problem} (see --help)\n" }
+    }
+  })
+}
+
+test "the help shows the option for backups" with scenarios {
+  with_tool(() => {
+    expect run_command("--help").stdout.contains("--backups LETTERS")
+  })
+}
+
+test "a backup saves a plot whose booking meets cloud" with scenarios {
+  with_tool(() => {
+    write_file("orders", "order a 1 12 Plot\nmap\n....aa....\n....aa....\n")
+    command = "orders --seed 14 --hours 16 --satellites 3 {calm} --clouds 50 --rehearsals 1"
+    expect run_command(command).stdout.contains("done late, at 15h57")
+    expect run_command("{command} --backups a").stdout.contains("done at 11h57")
   })
 }

@@ -19,6 +19,17 @@ pub fn Book.cells_of(self, order: Size) -> List<Cell> {
   @owners.filter_map((cell, owner) => if owner == order { cell } else { none })
 }
 
+pub data NoSuchOrder { letter: Char }
+
+// Has the orders with these letters get backups.
+pub fn Book.back_up(edit self, letters: Str) {
+  for letter in letters.chars {
+    edit order = @orders.first_where(order => Char(order.letter) == letter)
+      else fail NoSuchOrder { letter }
+    order.gets_backups = true
+  }
+}
+
 pub fn Book.has_backups(self) -> Bool { @orders.any(order => order.gets_backups) }
 
 pub table Problem | message: Str {

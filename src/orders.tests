@@ -42,3 +42,12 @@ test "a damaged drawing is refused, or gives cells that are on its map" (positio
     cell.column < book.columns and cell.row < book.rows and owner < book.orders.size
   })
 }
+
+test "backups go to just the orders that are named, in any order and however often" {
+  (letters, chosen) =
+    each(("x", [false, true, false]), ("cbcc", [true, false, true]), ("", [false, false, false]))
+  var book = parse("order c 1 1 C\norder x 1 1 X\norder b 1 1 B\nmap\nbcx")
+  book.back_up(letters)
+  expect book.orders.map(order => order.gets_backups) == chosen
+  expect book.has_backups() == (letters != "")
+}
