@@ -6,9 +6,13 @@ import ./minutes { Minute, clock }
 import ./orders { Book }
 import ./planner { Planner }
 
-pub const legend = """
+const usual_legend = """
   a-z waiting   ~ was cloudy   + booked   ? flown but unconfirmed   # delivered   . not ordered
   """
+
+pub fn legend(book: Book) -> Text {
+  if book.has_backups() { "{usual_legend}   & backup" } else { usual_legend }
+}
 
 // Draws a mark for each ordered cell.
 pub fn draw(book: Book, mark: fn(Cell, orders.Order) -> u8) -> Text {
@@ -27,7 +31,8 @@ pub fn draw(book: Book, mark: fn(Cell, orders.Order) -> u8) -> Text {
 }
 
 // Returns the marks for cells that aren't delivered. An unreported strip's mark replaces a cloudy
-// one, and a later strip's an earlier one's, so a cell that has been passed on shows as booked.
+// one, and a later strip's an earlier one's, so a cell that has been passed on shows as booked. A
+// backup that's still to be flown replaces any other.
 fn remainder_marks(desk: Planner, now: Minute) -> Map<Cell, u8> {
   var marks = Map<Cell, u8>()
   for _, filed in desk.archive {
@@ -38,6 +43,12 @@ fn remainder_marks(desk: Planner, now: Minute) -> Map<Cell, u8> {
     strip = booking.wanted() else continue
     mark: u8 = if desk.timetable.passes[pass].at < now { '?' } else { '+' }
     for cell in strip.cells() { marks[cell] = mark }
+  }
+
+  for booking in desk.bookings[desk.timetable.first_pass_from(now)..] {
+    if booking.kind is :backup and booking.wanted() is some(strip) {
+      for cell in strip.cells() { marks[cell] = '&' }
+    }
   }
 
   marks

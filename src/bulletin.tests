@@ -1,5 +1,5 @@
 import ./grid { Picture, Reach, Strip }
-import ./messages { Downlink }
+import ./messages { Downlink, PassId }
 import ./timetable { Contacts, Pass, Timetable }
 
 // Three passes, at minutes 10, 20 and 30, are booked for the first three columns. The first has
@@ -91,4 +91,44 @@ test "each order is given its own forecast" {
     "on track (on time in 7/8)",
     "ENDANGERED (on time in 6/8)",
   ]
+}
+
+test "the legend has the mark of a backup only if some order gets them" {
+  usual =
+    "a-z waiting   ~ was cloudy   + booked   ? flown but unconfirmed   # delivered   . not ordered"
+  var book = orders.parse("order a 1 9 A\norder b 1 9 B\nmap\nab")
+  expect legend(book) == usual
+  book.back_up("b")
+  expect legend(book) == "{usual}   & backup"
+}
+
+// Three passes, at minutes 10, 20 and 30, can each picture the whole row. The second is the backup,
+// and only the order a is named for one.
+fn desk_with_backup(booked: PassId) -> Planner {
+  var book = orders.parse("order a 1 9 A\norder b 1 9 B\nmap\naa.b")
+  book.back_up("a")
+  reach = Reach { west: 0, east: 4, rows: 1, swath: 4, max_length: 1 }
+  passes = List.filled_by(3, satellite => Pass { satellite, at: 10 * (satellite + 1), reach })
+  contacts = List.filled(3, Contacts { first: 0, period: 100, length: 100 })
+  var desk = Planner(book, Timetable { passes, contacts, end: 200 }, 50)
+  for satellite in [booked, 1] { _ = desk.contact(satellite, 0) }
+  desk
+}
+
+test "a backup's mark replaces an earlier or a later strip's, until it's flown" {
+  (booked, now, row) =
+    each((0, 1, "&&.&"), (0, 20, "&&.&"), (0, 21, "??.?"), (2, 20, "&&.&"), (2, 21, "++.+"))
+  expect coverage_map(desk_with_backup(booked), now) == "  {row}\n"
+}
+
+test "a backup isn't shown on a delivered cell, or once it's ordinary or being canceled" {
+  // The backup becomes ordinary if it's reviewed first, and is canceled if it's reviewed second.
+  (reviews, row) = each(([2, 2], "##.&"), ([1, 2], "##.+"), ([2, 1], "##.+"))
+  var desk = desk_with_backup(0)
+  strip = Strip { west: 0, east: 4, north: 0, south: 1 }
+  picture = Picture { strip, clear: strip.cells()[..2] }
+  desk.receive(Downlink { pass: 0, reply: :report(picture) }, 10)
+  for satellite in reviews { _ = desk.contact(satellite, 11) }
+  expect (desk.bookings[1].stage is :canceling(_)) == (reviews == [2, 1])
+  expect coverage_map(desk, 12) == "  {row}\n"
 }

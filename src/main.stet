@@ -79,7 +79,7 @@ fn print_bulletin(world: Simulation, options: Options) {
 
 fn run(take book: Book, options: Options) {
   var world = Simulation(book, options.campaign())
-  Console.print("{bulletin.legend}\n")
+  Console.print("{bulletin.legend(world.desk.ledger.book)}\n")
   while not world.is_over() {
     if world.now % (options.every * hour) == 0 and not world.desk.ledger.is_complete() {
       print_bulletin(world, options)

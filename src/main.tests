@@ -65,7 +65,7 @@ test "with no options, five satellites have three days" {
 
 test "the command prints the campaign and the forecasts that its options ask for" with scenarios {
   var world = Simulation(orders.parse(valley.utf8_lossy()), as_set)
-  var expected = "{bulletin.legend}\n\n"
+  var expected = "{bulletin.legend(world.desk.ledger.book)}\n\n"
   for minute in [0, 780, 1560, 1800] {
     while world.now < minute { _ = world.step() }
     outlook = forecast.make(world.desk, minute, as_set.climate, rehearsals: 5, seed: 3)
