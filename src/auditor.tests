@@ -259,7 +259,7 @@ fn Auditor.watch_minute(edit self, world: Simulation, events: [Event], now: Minu
         flown.push(pass)
       }
       :desk_heard(message) => @watch_reply(world, message, now)
-      :desk_sent(message) => sent.push(message)
+      :desk_sent(message, _) => sent.push(message)
       :satellite_heard(message) => arrived.push(message)
     }
   }
@@ -271,6 +271,12 @@ fn Auditor.watch_minute(edit self, world: Simulation, events: [Event], now: Minu
     pass => is_in_contact(world, passes[pass].satellite, now)
   )
   @watch_commands(world, sent, now)
+  for event in events {
+    if event is :desk_sent(message, kind) and message.command is :capture(_, _) {
+      expect (kind is :backup) == @requests[message.pass].is_backup
+    }
+  }
+
   for message in arrived { @watch_arrival(world, message, now) }
 
   // Each message is handed to a link, which alone may lose it.

@@ -29,7 +29,10 @@ fn describe_reply(reply: Reply) -> Text {
 fn describe(event: Event) -> (PassId, Text) {
   match event {
     :flew(pass, picture) => (pass, "flown: {describe_picture(picture)}")
-    :desk_sent(message) => (message.pass, "desk sends {describe_command(message.command)}")
+    :desk_sent(message, kind) => {
+      note = if kind is :backup and message.command is :capture(_, _) { " (backup)" } else { "" }
+      (message.pass, "desk sends {describe_command(message.command)}{note}")
+    }
     :satellite_heard(message) =>
       (message.pass, "satellite hears {describe_command(message.command)}")
     :desk_heard(message) => (message.pass, "desk hears {describe_reply(message.reply)}")

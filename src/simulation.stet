@@ -1,5 +1,6 @@
 // Runs the desk and the satellites a minute at a time. They share nothing but their links.
 import random
+import ./booking { Kind }
 import ./chance { Percent, fresh_seed }
 import ./grid { Cell, Picture }
 import ./link { Faults, Link }
@@ -20,7 +21,7 @@ pub data Campaign { fleet: Fleet, climate: Climate, patience: Minute, end: Minut
 
 pub type Event =
   | flew(pass: PassId, picture: Picture?)
-  | desk_sent(Uplink)
+  | desk_sent(Uplink, Kind)  // the kind of the pass's booking, which isn't in the message
   | satellite_heard(Uplink)
   | desk_heard(Downlink)
 
@@ -147,7 +148,7 @@ fn Simulation.carry_commands(edit self, satellite: Size, edit events: List<Event
   edit link = @links[satellite]
   for message in @desk.contact(satellite, @now) {
     link.send_up(message, @now)
-    events.push(:desk_sent(message))
+    events.push(:desk_sent(message, @desk.bookings[message.pass].kind))
   }
 
   for message in link.arrivals_at_satellite(@now) {
