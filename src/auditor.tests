@@ -33,6 +33,7 @@ pub data Auditor {
   taken_for: Map<PassId, Request> = Map(),  // each picture's request, as it stood at the pass
   reported: Set<PassId> = Set(),
   confirmed: Map<Cell, Minute> = Map(),
+  confirmed_by: Map<Cell, PassId> = Map(),
   commands_sent: Int = 0,
   replies_sent: Int = 0,
   reassigned: Int = 0,
@@ -214,7 +215,9 @@ fn Auditor.watch_reply(edit self, world: Simulation, message: Downlink, now: Min
       @receipts_owed.add(message.pass)
       picture = report else return
       for cell in picture.clear {
-        if world.desk.ledger.book.owners.has(cell) { _ = @confirmed.get_or_insert(cell, now) }
+        if not world.desk.ledger.book.owners.has(cell) or @confirmed.has(cell) { continue }
+        @confirmed[cell] = now
+        @confirmed_by[cell] = message.pass
       }
     }
   }

@@ -13,7 +13,15 @@ pub table Look  | meaning: Str {
   not_yet_flown | "duplicate: overlapped a strip that was still to be flown"
 }
 
-pub data Effort { looks: Map<Look, Int>, clear_looks: Map<Cell, Int> }
+// The backups' part in the effort. A look both delivers its cell and is a duplicate, if its report
+// overtakes an earlier pass's.
+pub data Backups { pictures: Int = 0, delivered: Int = 0, duplicates: Int = 0 }
+
+pub data Effort {
+  looks: Map<Look, Int>,
+  clear_looks: Map<Cell, Int>,
+  backups: Backups = Backups {},
+}
 
 pub fn Effort.count(self, look: Look) -> Int { @looks.get(look) else 0 }
 
@@ -31,6 +39,11 @@ pub fn tally(desk: Planner) -> Effort {
   var effort = Effort { looks: Map(), clear_looks: Map() }, first_flown = Map<Cell, Minute>()
   for id, pass in desk.timetable.passes {
     filed = desk.archive.get(id) else continue
+    if filed.kind is :backup {
+      effort.backups.pictures += 1
+      effort.backups.delivered += filed.delivered
+    }
+
     for cell in filed.picture.strip.cells() {
       if not desk.ledger.book.owners.has(cell) { continue }
       if not filed.picture.clear.has(cell) {
@@ -42,6 +55,7 @@ pub fn tally(desk: Planner) -> Effort {
       if first_flown.get(cell) is some(flown) {
         delivered = desk.ledger.delivered[cell]
         effort.looks.increment(cause_of_duplicate(flown, delivered, filed.assigned_at))
+        if filed.kind is :backup { effort.backups.duplicates += 1 }
       } else {
         first_flown[cell] = pass.at
         effort.looks.increment(:first_clear)

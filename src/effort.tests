@@ -11,11 +11,13 @@ fn report(pass: Size, clear_rows: [Int]) -> Downlink {
 }
 
 // Two satellites fly over three cells, at minutes 10 and 100.
-fn two_passes() -> Planner {
+fn two_passes(backups: Str = "") -> Planner {
   reach = Reach { west: 0, east: 1, rows: 3, swath: 1, max_length: 3 }
   passes = [Pass { satellite: 0, at: 10, reach }, Pass { satellite: 1, at: 100, reach }]
   contacts = List.filled(2, Contacts { first: 0, period: 100, length: 100 })
-  Planner(orders.parse("order a 1 9 A\nmap\na\na\na"), Timetable { passes, contacts, end: 200 }, 0)
+  var book = orders.parse("order a 1 9 A\nmap\na\na\na")
+  book.back_up(backups)
+  Planner(book, Timetable { passes, contacts, end: 200 }, 0)
 }
 
 test "a duplicate is put down to what the desk knew when it cut the strip" {
@@ -36,4 +38,34 @@ test "the later picture is the duplicate, even if it's reported first, and a rep
   _ = desk.contact(1, 20)
   for message in [report(1, [0]), report(0, [0]), report(0, [0])] { desk.receive(message, 110) }
   expect tally(desk).looks == Map.of_pairs([(Look.first_clear, 1), (:cloudy, 4), (:unconfirmed, 1)])
+}
+
+fn booked_and_backed_up() -> Planner {
+  var desk = two_passes("a")
+  for satellite in 0..2 { _ = desk.contact(satellite, 0) }
+  desk
+}
+
+test "a backup delivers the cells that it reports first, even in the same minute, and only once" {
+  (passes, delivered) = each(([0, 1, 1], 1), ([1, 1, 0], 2))
+  var desk = booked_and_backed_up()
+  for pass in passes {
+    desk.receive(report(pass, if pass == 0 { [0, 2] } else { [0, 1] }), 110)
+  }
+
+  expect tally(desk).backups == Backups { pictures: 1, delivered, duplicates: 1 }
+}
+
+test "a backup that's being canceled still counts, and one that has become ordinary doesn't" {
+  (clear, backups) = each(
+    (List.filled_by(3, row => row), Backups { pictures: 1, duplicates: 3 }),
+    (List<Int>(), Backups {}),
+  )
+
+  var desk = booked_and_backed_up()
+  desk.receive(report(0, clear), 50)
+  _ = desk.contact(1, 50)
+  expect (desk.bookings[1].stage is :canceling(_)) == (clear.size == 3)
+  desk.receive(report(1, [0, 1, 2]), 110)
+  expect tally(desk).backups == backups
 }

@@ -11,7 +11,13 @@ import ./situation { Situation, strips_agree }
 import ./timetable { Pass, Timetable }
 
 // A picture that has been reported, and how it came to be taken.
-pub data Filed { picture: Picture, assigned_at: Minute, was_canceling: Bool }
+pub data Filed {
+  picture: Picture,
+  assigned_at: Minute,
+  kind: Kind,
+  was_canceling: Bool,
+  delivered: Int,  // how many cells its report delivered
+}
 
 pub type Planner {
   pub readonly timetable: Timetable,
@@ -341,7 +347,9 @@ pub fn Planner.receive(edit self, message: Downlink, now: Minute) {
       @archive.get(pass) is some(filed)
         and filed.picture == picture
         and filed.assigned_at == booking.assigned_at
+        and filed.kind == booking.kind
         and filed.was_canceling == (booking.stage is :canceling(_))
+        and filed.delivered == @ledger.delivered.size - (old @ledger).delivered.size
     } else {
       @archive.get(pass) == (old @archive).get(pass)
     }
@@ -364,9 +372,15 @@ pub fn Planner.receive(edit self, message: Downlink, now: Minute) {
     @in_hand.swap_remove(message.pass)
     booking = @bookings[message.pass]
     if booking.stage is not :reported and report is some(picture) {
+      delivered_before = @ledger.delivered.size
       @ledger.confirm(picture, now)
-      was_canceling = booking.stage is :canceling(_)
-      @archive[message.pass] = Filed { picture, assigned_at: booking.assigned_at, was_canceling }
+      @archive[message.pass] = Filed {
+        picture,
+        assigned_at: booking.assigned_at,
+        kind: booking.kind,
+        was_canceling: booking.stage is :canceling(_),
+        delivered: @ledger.delivered.size - delivered_before,
+      }
     }
   }
 

@@ -1,7 +1,7 @@
 // The closing account of a campaign: the duplicated effort, the passes and the traffic.
 import unicode
 import ./bulletin { draw }
-import ./effort { Effort, Look }
+import ./effort { Backups, Effort, Look }
 import ./link { Link, Traffic }
 import ./planner { Planner }
 
@@ -40,6 +40,14 @@ fn passes(desk: Planner) -> Text {
     + "{desk.bookings.count(booking => booking.revision > 1)}\n"
 }
 
+fn backups(work: Backups) -> Text {
+  "== Backups ==\n" + count_table([
+    (work.pictures, "pictures"),
+    (work.delivered, "cells delivered"),
+    (work.duplicates, "duplicates"),
+  ])
+}
+
 fn traffic_row(name: Str, traffic: Traffic) -> List<Text> {
   ["  {name}", "{traffic.sent}", "{traffic.lost}", "{traffic.late}", "{traffic.echoed}"]
 }
@@ -60,5 +68,9 @@ fn network(links: [Link]) -> Text {
 }
 
 pub fn write(desk: Planner, links: [Link]) -> Text {
-  [duplicated_effort(desk, effort.tally(desk)), passes(desk), network(links)].join("\n")
+  work = effort.tally(desk)
+  var sections: List<Text> = [duplicated_effort(desk, work), passes(desk)]
+  if desk.ledger.book.has_backups() { sections.push(backups(work.backups)) }
+  sections.push(network(links))
+  sections.join("\n")
 }

@@ -36,6 +36,16 @@ test "the map gives each cell's number of clear looks" {
     """
 }
 
+test "the account of backups has its counts aligned, and the same words for any count" {
+  expect backups(Backups { pictures: 1, delivered: 7, duplicates: 130 }) == """
+    == Backups ==
+        1  pictures
+        7  cells delivered
+      130  duplicates
+
+    """
+}
+
 // Returns a link that has been given this many commands, and ten times as many replies.
 fn used_link(faults: Faults, commands: Int) -> Link {
   var link = Link(Contacts { first: 0, period: 10, length: 1 }, faults, 1)
@@ -74,6 +84,7 @@ fn effort_seen_by(seen: Auditor, book: Book) -> Effort {
       request = seen.taken_for[pass]
       is_clear = seen.taken[pass].clear.has(cell)
       if is_clear { work.clear_looks.increment(cell) }
+      if request.is_backup and is_clear and first != pass { work.backups.duplicates += 1 }
       work.looks.increment(match first {
         _ if not is_clear => :cloudy
         _ if first == pass => :first_clear
@@ -84,6 +95,8 @@ fn effort_seen_by(seen: Auditor, book: Book) -> Effort {
     }
   }
 
+  work.backups.pictures = reported.count(pass => seen.taken_for[pass].is_backup)
+  work.backups.delivered = seen.confirmed_by.count((_, pass) => seen.taken_for[pass].is_backup)
   work
 }
 
@@ -103,9 +116,12 @@ fn passes_seen_by(seen: Auditor, passes: Int) -> List<Int> {
 fn words_of(text: Str) -> Text { text.words().list().join(" ") }
 
 test "the closing account of a rough campaign is what the auditor saw" {
-  book = orders.parse("order a 5 9 A\norder b 1 9 B\nmap\n" + "aaa.bbbbaa\nbaaa.bb.ab\n".repeat(4))
+  (due, letters) = each((9, ""), (40, "b"))
+  rows = "aaa.bbbbaa\nbaaa.bb.ab\n".repeat(4)
+  var book = orders.parse("order a 5 9 A\norder b 1 {due} B\nmap\n{rows}")
+  book.back_up(letters)
   faults = Faults { loss: 30, outages: 20, late: 40, echoes: 30, max_delay: 8 * hour }
-  var lines_used = Set<Int>(), looks_seen = Set<Look>()
+  var lines_used = Set<Int>(), looks_seen = Set<Look>(), backups_delivered = 0
   for seed in 0..20 {
     (world, seen) = audit(book, Campaign {
       fleet: Fleet { satellites: 3, contact_period: 3 * hour, contact_length: 4 },
@@ -126,9 +142,11 @@ test "the closing account of a rough campaign is what the auditor saw" {
         {counts[3]}  took none
         {counts[4]}  haven't reported
         Passes given new work after an acknowledged cancellation: {counts[5]}
+      {if letters.is_empty() { "" } else { backups(work.backups) }}
       {network(world.links)}
       """)
 
+    backups_delivered += work.backups.delivered
     looks_seen.extend(work.looks.keys())
     for line, count in counts {
       if count > 0 { lines_used.add(line) }
@@ -137,4 +155,5 @@ test "the closing account of a rough campaign is what the auditor saw" {
 
   // Otherwise a line could be right just by being 0.
   expect lines_used.size == 6 and looks_seen.size == Look.all.size
+  expect (backups_delivered > 0) == book.has_backups()
 }
