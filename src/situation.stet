@@ -182,22 +182,50 @@ spec fn Situation.could_meet_deadline(self, pass: Int, cell: Cell) -> Bool {
 
 // No order waits for a picture that's known to come too late. To a pass that could meet its
 // deadline, a cell has its full value until it's delivered, or booked for another pass that could.
+// A backup doesn't count as that booking.
 pub proof fn never_waits_in_vain(situation: Situation, pass: PassId, cell: Cell) {
   require situation.could_meet_deadline(pass, cell)
   claim situation.cell_value(:ordinary, pass, cell) == situation.ordered_value(cell)
     or situation.ledger.delivered.has(cell)
     or any other, booking in situation.bookings {
       other != pass
+        and booking.kind is :ordinary
         and booking.wanted() is some(booked)
         and booked.has(cell)
         and situation.could_meet_deadline(other, cell)
     }
 }
 
-// No cell is forgotten. A pass is left idle only if each ordered cell that it could picture has
-// been delivered, or is booked for another pass whose report isn't overdue. If the idle pass could
-// have met the cell's deadline, so can that one.
-pub proof fn idles_only_when_done(
+// No cell is forgotten, or passed over for a backup. A free pass is left idle or given a backup
+// only if each ordered cell that it could picture has been delivered, or has an ordinary booking
+// whose report isn't overdue. If the spare pass could have met the cell's deadline, so can that
+// one.
+pub proof fn is_spare_only_when_done(
+  situation: Situation,
+  pass: PassId,
+  after: Booking,
+  strip: Strip,
+  cell: Cell,
+) {
+  require situation.calls_for(pass, after)
+  require after.stage is :free or situation.is_free(pass) and after.kind is :backup
+  require situation.can_reach(pass, strip) and strip.has(cell) and situation.ordered_value(cell) > 0
+  claim situation.ledger.delivered.has(cell) or any other, booking in situation.bookings {
+    booking.kind is :ordinary
+      and booking.wanted() is some(booked)
+      and booked.has(cell)
+      and situation.timetable.passes.get(other) is some(flight)
+      and situation.now < flight.at + max(situation.patience, 0)
+      and (situation.could_meet_deadline(other, cell)
+        or not situation.could_meet_deadline(pass, cell))
+  }
+
+  cell_is_at_most_strip(situation, :ordinary, pass, strip, cell)
+}
+
+// No second chance is wasted. A pass is left idle over an undelivered cell that gets backups, and
+// whose deadline it could meet, only if that cell has a backup that could meet it too.
+pub proof fn idles_only_when_backed_up(
   situation: Situation,
   pass: PassId,
   after: Booking,
@@ -206,22 +234,68 @@ pub proof fn idles_only_when_done(
 ) {
   require situation.calls_for(pass, after) and after.stage is :free
   require situation.can_reach(pass, strip) and strip.has(cell) and situation.ordered_value(cell) > 0
+  require situation.gets_backups(cell) and situation.could_meet_deadline(pass, cell)
   claim situation.ledger.delivered.has(cell) or any other, booking in situation.bookings {
-    booking.wanted() is some(booked)
+    booking.kind is :backup
+      and booking.wanted() is some(booked)
       and booked.has(cell)
-      and situation.timetable.passes.get(other) is some(flight)
-      and situation.now < flight.at + max(situation.patience, 0)
-      and (situation.could_meet_deadline(other, cell)
-        or not situation.could_meet_deadline(pass, cell))
+      and situation.could_meet_deadline(other, cell)
   }
 
-  // The strip is worth nothing, so neither is the cell's row, nor the cell.
+  cell_is_at_most_strip(situation, :backup, pass, strip, cell)
+}
+
+// No effort is duplicated for nothing. Each new backup has an undelivered cell of an order that was
+// named, and could meet its deadline.
+pub proof fn backs_up_only_what_it_could_save(
+  situation: Situation,
+  pass: PassId,
+  after: Booking,
+  strip: Strip,
+) {
+  require situation.is_free(pass) and situation.calls_for(pass, after)
+  require after.kind is :backup and after.wanted() == strip
+  claim any cell: Cell {
+    strip.has(cell)
+      and situation.gets_backups(cell)
+      and not situation.ledger.delivered.has(cell)
+      and situation.could_meet_deadline(pass, cell)
+  }
+}
+
+// No backup lowers a cell's outstanding value, which would be the same if its pass were free.
+pub proof fn backups_lower_nothing(situation: Situation, backup: PassId, pass: PassId, cell: Cell) {
+  require situation.bookings.get(backup)?.kind == :backup
+  claim situation.cell_value(:ordinary, pass, cell)
+    == situation.without(backup).cell_value(:ordinary, pass, cell)
+}
+
+spec fn Situation.is_free(self, pass: PassId) -> Bool { @bookings.get(pass)?.stage == :free }
+
+spec fn Situation.without(self, pass: PassId) -> Situation {
+  bookings = range_list(0, @bookings.size).map(other => {
+    if other == pass { Booking() } else { @bookings[other] }
+  })
+
+  Situation { ..self, bookings }
+}
+
+proof fn cell_is_at_most_strip(
+  situation: Situation,
+  kind: Kind,
+  pass: PassId,
+  strip: Strip,
+  cell: Cell,
+) {
+  require strip.has(cell)
+  claim situation.cell_value(kind, pass, cell) <= situation.value(kind, pass, strip)
+
   term_is_at_most_sum(strip.north, strip.south, cell.row, row => {
-    situation.value_along(:ordinary, pass, row, strip.west, strip.east)
+    situation.value_along(kind, pass, row, strip.west, strip.east)
   })
 
   term_is_at_most_sum(strip.west, strip.east, cell.column, column => {
-    situation.cell_value(:ordinary, pass, Cell { column, row: cell.row })
+    situation.cell_value(kind, pass, Cell { column, row: cell.row })
   })
 }
 
