@@ -26,3 +26,11 @@ grep -qF '600h00: 10000 of 10000 cells delivered' out
 # Replies pile up on the way, and are waiting in every minute of the year.
 timeout 60 "$PROGRAM" --hours 8760 --late 100 --max-delay 8760 > out
 grep -qF '8760h00: 290 of 290 cells delivered' out
+
+# Most of these passes are spare, so each looks for a backup in every minute of contact.
+"$PROGRAM" --backups abcde --hours 8760 > out
+grep -qF '8760h00: 290 of 290 cells delivered' out
+
+"$PROGRAM" large --backups a --satellites 20 --hours 600 --every 300 --rehearsals 1 > out
+grep -qF '600h00: 10000 of 10000 cells delivered' out
+grep -qE '^ +[1-9][0-9]*  pictures$' out
