@@ -9,6 +9,7 @@ that loses, delays and repeats messages.
     tmp/main                              # three days over the built-in valley
     tmp/main --clouds 70 --loss 50        # worse weather, and a worse link
     tmp/main --late 80 --patience 0       # an impatient desk duplicates more work
+    tmp/main --backups abe                # idle passes give three orders a second chance
     tmp/main --log | grep 'pass 42:'      # one pass's messages, with a cancellation
     tmp/main orders/valley.txt --seed 2   # orders from a file
     tmp/main --help
@@ -34,6 +35,27 @@ same run.
 Rehearsals take most of the time. The valley takes under a second, and 200 by 200 cells with 20
 satellites about 40 seconds, so lower `--rehearsals` for a large map. Do that too, or raise
 `--every`, if orders stay open for weeks: a month on a dead network takes a minute or two.
+
+## Backups
+`--backups LETTERS` names the orders that get a second chance. A pass with nothing outstanding in
+reach then pictures their cells again, in case the pass that's booked for them meets cloud. It does
+so only if it can report in time. A backup becomes an ordinary booking if its strip is needed after
+all, and is canceled if there's time to send other outstanding work.
+
+The maps show `&` for a backup that's still to be flown, and the log adds `(backup)` to its capture.
+The closing account counts the backups' pictures, the cells that they delivered and their
+duplicates. It leaves out those that became ordinary, so it doesn't show all that backups gain.
+
+Here's what they gain and cost on the valley, over seeds 1 to 1000:
+
+| `--backups` | Orders on time | a   | b   | c   | d   | e   | Duplicates a run | Commands a run |
+|-------------|----------------|-----|-----|-----|-----|-----|------------------|----------------|
+| not given   | 55%            | 43% | 39% | 56% | 92% | 44% | 137              | 474            |
+| `abe`       | 61%            | 59% | 44% | 55% | 90% | 54% | 161              | 503            |
+| `abcde`     | 65%            | 59% | 44% | 70% | 96% | 54% | 178              | 527            |
+
+An order that isn't named can lose a little, since a pass with a backup gets other work only once
+its cancellation is acknowledged. The valley also takes up to about twice as long to run.
 
 ## Orders
 Each order has a letter, a value for each of its cells, a due time in hours, and a name. Lines that
@@ -67,21 +89,31 @@ The numbers are those of the rules in NOTES.md.
   satellite reports each picture that it's holding. The counts in a bulletin are only tested.
 - **Planning (3).** In a minute of contact, the desk reviews each of that satellite's passes over
   the next two contact periods, earliest first, and no other. A free pass gets a strip within reach
-  whose outstanding value no other such strip beats, and stays idle only if none is worth anything.
-  A cell has its order's value unless it's delivered or another booking holds it against this pass,
+  whose outstanding value no other such strip beats, and is spare only if none has any. A cell has
+  its order's value unless it's delivered or another ordinary booking holds it against this pass,
   just as NOTES.md says. Which of two equal strips wins is only tested.
+- **Backups (8, 9).** Only a spare pass is given a backup. It gets a strip within reach whose backup
+  value no other such strip beats, and stays idle only if none has any. A cell's outstanding value
+  is the same with a backup as without it. Each new backup has an undelivered cell of a named order
+  whose deadline it could meet, and a reviewed pass idles over such a cell only if that has a backup
+  that could too. A reviewed backup becomes ordinary just when NOTES.md says, and nothing else about
+  it changes unless it's then canceled. No review makes an ordinary booking a backup. That the
+  letters name the right orders is only tested.
 - **No waiting for a late picture (7).** Say that a pass could report by an order's due time, and
   before the fleet stops. When the desk chooses or cancels its strip, each of that order's cells has
-  its full value, unless it's delivered or booked for another pass that could too. The pass isn't
-  left idle while such a cell is within its reach, though it may be sent to a dearer strip.
-- **No cell is forgotten (6).** A reviewed pass stays idle only if each ordered cell of any value
-  that it could picture is delivered, or is booked for another pass whose report isn't overdue. That
-  the orders are finished in the end depends on the weather and the network, and is only tested.
+  its full value, unless it's delivered or has an ordinary booking on another pass that could too.
+  A free pass isn't left idle or given a backup while such a cell is within its reach, though it may
+  be sent to a dearer strip.
+- **No cell is forgotten (6).** A free pass stays idle or gets a backup only if each ordered cell of
+  any value that it could picture is delivered, or has an ordinary booking whose report isn't
+  overdue. That the orders are finished in the end depends on the weather and the network, and is
+  only tested.
 - **Sending.** In that minute, the desk sends each of those passes its strip or its cancellation,
   unless that's been acknowledged. It sends no command that isn't booked, and a receipt only for a
   pass that has reported. That each report gets its receipt is only tested.
-- **Canceling (4).** A reviewed strip is canceled just when NOTES.md says. The pass is then sent no
-  other strip until the desk hears that very cancellation acknowledged, and none after its report.
+- **Canceling (4).** A reviewed strip of either kind is canceled just when NOTES.md says. The pass
+  is then sent no other strip until the desk hears that very cancellation acknowledged, and none
+  after its report.
 - **Obeying.** Each node applies a message to the pass that it names, and to no other. Until a pass
   is flown, its satellite loads any newer strip, drops a canceled one, and says so. The pass
   pictures the strip that's loaded.
@@ -93,8 +125,9 @@ The numbers are those of the rules in NOTES.md.
   up a message, are only tested.
 - **Contact (5).** In a simulated minute in which the timetable has a satellite out of contact, its
   commands don't change, though it may fly a pass.
-- **Filing.** The first report of a pass files its picture, with whether it was being canceled. The
-  closing account that's made from those files is only tested.
+- **Filing.** The first report of a pass files its picture, with whether it was a backup or being
+  canceled, and how many cells it delivered. The closing account that's made from those files is
+  only tested.
 
 The claims and the code share a few short definitions, which are only tested: whether a strip has a
 cell, whether a pass has been flown, which strip the desk is counting on, and where the clouds are.
@@ -106,11 +139,11 @@ to be taken, and counts the replies. So it covers what the proofs leave out: tha
 flies each pass, calls on the desk in each minute of contact, and hands each message to a link. The
 closing account of 20 rough campaigns is compared with the auditor's own records. With no cloud or
 faults, and generated fleets and due times, a small plot's cell is missed only if no pass could have
-delivered it in time.
+delivered it in time. Each of those runs both with backups and without.
 
 Rehearsals are compared with real runs. Where nothing is left to chance, they deliver the same cells
-at the same times. On rough networks, they have about as many unacknowledged strips on board, and as
-many reports on their way.
+at the same times, with or without backups. On rough networks, they have about as many
+unacknowledged strips on board, and as many reports on their way.
 
 Example tests cover each option's setting and unit, the odds and delays of the faults, the orbits
 and the clouds, finishing the orders on a rough network, the forecast, reading orders, and the
