@@ -1,7 +1,12 @@
 # Notes
 
 ## Open questions about the spec
-None.
+- **Should a cell that's clear in two pictures be billed twice?** The ticket for `--deliveries` has
+  `cells` count every cell that a picture shows clear. That would bill 437 cells for the 290 of the
+  default run, but SPEC.md and rule 2 say that a cell counts once. The ticket doesn't name that
+  rule, and none of its cases has a duplicate, so the rule stands: a cell is billed only with the
+  first clear picture of it that the desk hears of. A later picture still gets its line, which has
+  0 cells if it adds nothing.
 
 ## Rules that must always hold
 1. No cell is called delivered until the desk has a report of a clear picture of it.
@@ -17,6 +22,9 @@ None.
 8. Backups use only spare passes. A pass is never given one while a strip in its reach has
    outstanding value, and no backup lowers any cell's outstanding value.
 9. A spare pass is given the strip within its reach that has the greatest backup value.
+10. No delivered cell is left off the bill, or billed to another order. By rule 2, none is billed
+    twice.
+11. `--deliveries` changes nothing else that's printed.
 
 ## Other rules
 - A strip is a rectangle as wide as its satellite's swath. Of equally valuable strips, the shortest
@@ -61,6 +69,12 @@ None.
 - The account of backups counts the pictures whose booking was a backup, even one being canceled,
   when their first report came, the cells that those reports delivered, and those pictures'
   duplicates. A look is both of those if its report overtakes an earlier pass's.
+- The deliveries have a line for each reported picture and each order with a clear cell in it, even
+  for a backup or a picture taken in spite of a cancellation. Pictures come in the order that the
+  desk first heard of them, even within a minute, and one picture's lines in the input's order.
+- A line's `cells` are the order's clear cells that no earlier line has. So a report that overtakes
+  an earlier pass's gets the cells that they share, though its looks count as the duplicates.
+- A line is `late` if it's confirmed after its order's due time, even if it has 0 cells.
 - `--backups` takes its letters in any order, with repeats. It's a bad option if it's empty, or has
   a character that isn't an order's letter.
 - A lost message may still turn up as an echo, so `--loss 100` stops everything only with
