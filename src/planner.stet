@@ -14,6 +14,7 @@ import ./timetable { Pass, Timetable }
 pub data Filed {
   picture: Picture,
   assigned_at: Minute,
+  confirmed_at: Minute,  // when its first report came
   kind: Kind,
   was_canceling: Bool,
   delivered: Int,  // how many cells its report delivered
@@ -26,7 +27,7 @@ pub type Planner {
   pub readonly patience: Minute,
   pub readonly ledger: Ledger,
   pub readonly bookings: List<Booking>,
-  pub readonly archive: Map<PassId, Filed> = Map(),
+  pub readonly archive: Map<PassId, Filed> = Map(),  // in the order of their first reports
   receipts_due: Set<PassId> = Set(),
   in_hand: Set<PassId> = Set(),  // given a strip and not yet reported, so it may hold cells
 }
@@ -347,6 +348,7 @@ pub fn Planner.receive(edit self, message: Downlink, now: Minute) {
       @archive.get(pass) is some(filed)
         and filed.picture == picture
         and filed.assigned_at == booking.assigned_at
+        and filed.confirmed_at == now
         and filed.kind == booking.kind
         and filed.was_canceling == (booking.stage is :canceling(_))
         and filed.delivered == @ledger.delivered.size - (old @ledger).delivered.size
@@ -377,6 +379,7 @@ pub fn Planner.receive(edit self, message: Downlink, now: Minute) {
       @archive[message.pass] = Filed {
         picture,
         assigned_at: booking.assigned_at,
+        confirmed_at: now,
         kind: booking.kind,
         was_canceling: booking.stage is :canceling(_),
         delivered: @ledger.delivered.size - delivered_before,
