@@ -39,6 +39,7 @@ data Options {
   backups: Letters?,                    // the orders that idle passes take backup pictures of
   every: Interval = 12,                 // hours between bulletins
   rehearsals: Rehearsals = 20,          // trial runs behind each bulletin's forecast
+  deliveries: Bool,                     // list the delivered pictures and their worth at the end
   log: Bool,                            // print every message and every pass too
 }
 
@@ -94,7 +95,7 @@ fn run(take book: Book, options: Options) {
   }
 
   print_bulletin(world, options)
-  Console.print(summary.write(world.desk, world.links))
+  Console.print(summary.write(world.desk, world.links, options.deliveries))
 }
 
 fn main() -> u8 {

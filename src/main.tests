@@ -44,6 +44,7 @@ test "each option reaches its own setting, in minutes" {
     max_delay: 8,
     patience: 7,
     backups: none,
+    deliveries: false,
     log: false,
   }
 
@@ -51,7 +52,8 @@ test "each option reaches its own setting, in minutes" {
 }
 
 test "with no options, five satellites have three days" {
-  expect Options { file: none, backups: none, log: false }.campaign() == Campaign {
+  options = Options { file: none, backups: none, deliveries: false, log: false }
+  expect options.campaign() == Campaign {
     fleet: Fleet { satellites: 5, contact_period: 240, contact_length: 5 },
     climate: Climate {
       clouds: 40,
@@ -749,6 +751,50 @@ test "the log follows a backup from its request to its cancellation" with scenar
                   sent  lost  late  echoed
         commands     5     0     0       0
         replies      5     0     0       0
+      """
+  })
+}
+
+test "the help shows the option for deliveries, which takes no value" with scenarios {
+  with_tool(() => {
+    expect run_command("--help").stdout.contains("  --deliveries  ")
+    expect run_command("--deliveries plot --hours 0").stdout.contains("0 of 3 cells delivered")
+  })
+}
+
+// Runs the tool with --deliveries and without, and returns the section that the option adds. All
+// else has to be the same.
+fn deliveries_of(arguments: Str) -> Text {
+  plain = run_command(arguments)
+  expect plain.exit_code == 0 and plain.stderr == ""
+  (before, some(rest)) = plain.stdout.cut_text("== Duplicated effort") else panic("no account")
+  after = "\n\n== Duplicated effort{rest}"
+  listed = run_command("{arguments} --deliveries")
+  section = listed.stdout.trim_prefix(before).trim_suffix(after)
+  expect listed == CommandResult { exit_code: 0, stdout: "{before}{section}{after}" }
+  section
+}
+
+test "the deliveries add one section, and change nothing else that's printed" with scenarios {
+  options = each("", "--log --backups abe")
+  with_tool(() => {
+    section = deliveries_of("--hours 24 --rehearsals 1 {options}")
+    expect section.starts_with("== Deliveries: ") and section.lines().size > 10
+    expect section.lines()[1..].all(line => line.starts_with("  "))
+  })
+}
+
+test "a plot that's pictured three times is billed once" with scenarios {
+  options = "--backups a --seed 6 --hours 16 --satellites 3 {calm} --late 60 --rehearsals 1"
+  with_tool(() => {
+    write_file("orders", small_plot)
+    expect deliveries_of("orders {options}") == """
+      == Deliveries: 4 cells, worth 4 ==
+        confirmed  flown  pass  order  cells  worth
+             9h30   6h12     7      a      2      2
+             9h30   8h22    10      a      2      2
+             9h36   4h32     5      a      0      0
+            13h04   7h21     8      a      0      0  late
       """
   })
 }

@@ -1,12 +1,40 @@
-// The closing account of a campaign: the duplicated effort, the passes and the traffic.
+// The closing account of a campaign: the deliveries, the duplicated effort, the passes and the
+// traffic.
 import unicode
 import ./bulletin { draw }
 import ./effort { Backups, Effort, Look }
 import ./link { Link, Traffic }
+import ./minutes { clock }
 import ./planner { Planner }
+import ./billing
 
 fn count_table(rows: [(Int, Str)]) -> Text {
   unicode.format_table(rows.map(((count, meaning)) => ["  {count}", "{meaning}"]), [:right])
+}
+
+fn deliveries(desk: Planner) -> Text {
+  var rows: List<List<Text>> = [["  confirmed", "flown", "pass", "order", "cells", "worth"]]
+  var total_cells = 0, total_worth = 0
+  for delivery in billing.deliveries(desk) {
+    order = desk.ledger.book.orders[delivery.order]
+    worth = delivery.cells.size * order.value
+    total_cells += delivery.cells.size
+    total_worth += worth
+
+    var row: List<Text> = [
+      "  {clock(delivery.confirmed_at)}",
+      clock(desk.timetable.passes[delivery.pass].at),
+      "{delivery.pass}",
+      "{Char(order.letter)}",
+      "{delivery.cells.size}",
+      "{worth}",
+    ]
+    if delivery.confirmed_at > order.due { row.push("late") }
+    rows.push(row)
+  }
+
+  "== Deliveries: {total_cells} cells, worth {total_worth} ==\n"
+    + unicode.format_table(rows, [:right, :right, :right, :right, :right, :right])
 }
 
 fn duplicated_effort(desk: Planner, work: Effort) -> Text {
@@ -67,9 +95,10 @@ fn network(links: [Link]) -> Text {
   "== Network ==\n" + unicode.format_table(rows, [:left, :right, :right, :right, :right])
 }
 
-pub fn write(desk: Planner, links: [Link]) -> Text {
+pub fn write(desk: Planner, links: [Link], with_deliveries: Bool = false) -> Text {
   work = effort.tally(desk)
   var sections: List<Text> = [duplicated_effort(desk, work), passes(desk)]
+  if with_deliveries { sections.insert(0, deliveries(desk)) }
   if desk.ledger.book.has_backups() { sections.push(backups(work.backups)) }
   sections.push(network(links))
   sections.join("\n")

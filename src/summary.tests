@@ -1,11 +1,33 @@
 import ./auditor { Auditor, audit }
-import ./grid { Cell }
+import ./grid { Cell, Picture, Reach, Strip }
 import ./link { Faults }
 import ./messages { Downlink, PassId, Uplink }
 import ./minutes { hour }
 import ./orders { Book }
 import ./simulation { Campaign, Climate }
-import ./timetable { Contacts, Fleet, Timetable }
+import ./timetable { Contacts, Fleet, Pass, Timetable }
+
+// Returns a desk that has heard, at this time, of a picture of a plot that's due at 2h00.
+fn one_cell_confirmed(time: Int) -> Planner {
+  reach = Reach { west: 0, east: 1, rows: 1, swath: 1, max_length: 1 }
+  passes = [Pass { satellite: 0, at: 65, reach }]
+  contacts = [Contacts { first: 0, period: 10, length: 10 }]
+  book = orders.parse("order p 1234567 2 Plot\nmap\np")
+  var desk = Planner(book, Timetable { passes, contacts, end: 200 }, 0)
+  picture = Picture { strip: reach.band(), clear: [Cell { column: 0, row: 0 }] }
+  desk.receive(Downlink { pass: 0, reply: :report(picture) }, time)
+  desk
+}
+
+test "a delivery is late from the minute after it's due, and is worth the same" {
+  (time, confirmed, mark) = each((119, "1h59", ""), (120, "2h00", ""), (121, "2h01", "  late"))
+  expect deliveries(one_cell_confirmed(time)) == """
+    == Deliveries: 1 cells, worth 1234567 ==
+      confirmed  flown  pass  order  cells    worth
+           {confirmed}   1h05     0      p      1  1234567{mark}
+
+    """
+}
 
 test "the map gives each cell's number of clear looks" {
   book = orders.parse("order a 1 9 A\nmap\naaaaaaaaaaaa.")
