@@ -32,6 +32,7 @@ pub data Auditor {
   taken: Map<PassId, Picture> = Map(),
   taken_for: Map<PassId, Request> = Map(),  // each picture's request, as it stood at the pass
   reported: Set<PassId> = Set(),
+  first_reports: List<(PassId, Minute)> = [],
   confirmed: Map<Cell, Minute> = Map(),
   confirmed_by: Map<Cell, PassId> = Map(),
   commands_sent: Int = 0,
@@ -211,6 +212,7 @@ fn Auditor.watch_reply(edit self, world: Simulation, message: Downlink, now: Min
     :report(report) => {
       expect report == @taken.get(message.pass)
       _ = @requests.swap_remove(message.pass)
+      if not @reported.has(message.pass) { @first_reports.push((message.pass, now)) }
       @reported.add(message.pass)
       @receipts_owed.add(message.pass)
       picture = report else return

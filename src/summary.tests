@@ -137,22 +137,26 @@ fn passes_seen_by(seen: Auditor, passes: Int) -> List<Int> {
 
 fn words_of(text: Str) -> Text { text.words().list().join(" ") }
 
+const mixed_rows = "aaa.bbbbaa\nbaaa.bb.ab\n".repeat(4)
+
+fn rough_campaign(seed: Int) -> Campaign {
+  faults = Faults { loss: 30, outages: 20, late: 40, echoes: 30, max_delay: 8 * hour }
+  Campaign {
+    fleet: Fleet { satellites: 3, contact_period: 3 * hour, contact_length: 4 },
+    climate: Climate { clouds: 50, faults },
+    patience: hour,
+    end: 40 * hour,
+    seed,
+  }
+}
+
 test "the closing account of a rough campaign is what the auditor saw" {
   (due, letters) = each((9, ""), (40, "b"))
-  rows = "aaa.bbbbaa\nbaaa.bb.ab\n".repeat(4)
-  var book = orders.parse("order a 5 9 A\norder b 1 {due} B\nmap\n{rows}")
+  var book = orders.parse("order a 5 9 A\norder b 1 {due} B\nmap\n{mixed_rows}")
   book.back_up(letters)
-  faults = Faults { loss: 30, outages: 20, late: 40, echoes: 30, max_delay: 8 * hour }
   var lines_used = Set<Int>(), looks_seen = Set<Look>(), backups_delivered = 0
   for seed in 0..20 {
-    (world, seen) = audit(book, Campaign {
-      fleet: Fleet { satellites: 3, contact_period: 3 * hour, contact_length: 4 },
-      climate: Climate { clouds: 50, faults },
-      patience: hour,
-      end: 40 * hour,
-      seed,
-    })
-
+    (world, seen) = audit(book, rough_campaign(seed))
     work = effort_seen_by(seen, book)
     counts = passes_seen_by(seen, world.desk.timetable.passes.size)
     expect effort.tally(world.desk) == work
@@ -178,4 +182,43 @@ test "the closing account of a rough campaign is what the auditor saw" {
   // Otherwise a line could be right just by being 0.
   expect lines_used.size == 6 and looks_seen.size == Look.all.size
   expect (backups_delivered > 0) == book.has_backups()
+}
+
+// Returns the lines of the bill, from the pictures that the auditor saw deliver each cell.
+fn bill_seen_by(seen: Auditor, book: Book, schedule: Timetable) -> List<Text> {
+  var lines = List<Text>()
+  for (pass, heard_at) in seen.first_reports {
+    picture = seen.taken.get(pass) else continue
+    for index, order in book.orders {
+      if not picture.clear.any(cell => book.owners.get(cell) == index) { continue }
+      cells = seen.confirmed_by.count((cell, first) => first == pass and book.owners[cell] == index)
+      times = "{clock(heard_at)} {clock(schedule.passes[pass].at)}"
+      mark = if heard_at <= order.due { "" } else { " late" }
+      lines.push("{times} {pass} {Char(order.letter)} {cells} {cells * order.value}{mark}")
+    }
+  }
+
+  lines
+}
+
+test "the bill of a rough campaign is what the auditor saw, with each delivered cell once" {
+  var book = orders.parse("order b 2 30 B\norder a 5 15 A\nmap\n{mixed_rows}")
+  book.back_up(each("", "ab"))
+  var all_lines = List<Text>()
+  for seed in 0..20 {
+    (world, seen) = audit(book, rough_campaign(seed))
+    worth = seen.confirmed.keys().sum(cell => Int(book.orders[book.owners[cell]].value))
+    lines = bill_seen_by(seen, book, world.desk.timetable)
+    expect words_of(deliveries(world.desk)) == words_of("""
+      == Deliveries: {seen.confirmed.size} cells, worth {worth} ==
+      confirmed flown pass order cells worth
+      {lines.join("\n")}
+      """)
+
+    all_lines.append(lines)
+  }
+
+  // Some lines are late, and some pictures add nothing.
+  expect all_lines.any(line => line.ends_with(" late"))
+  expect all_lines.any(line => line.ends_with(" 0 0"))
 }
