@@ -37,6 +37,16 @@ pub type Planner {
     if booking.wanted() is some(strip) { @timetable.passes[pass].reach.allows(strip) }
   }
   claim every pass in @receipts_due { pass < @bookings.size and @bookings[pass].stage is :reported }
+  claim every pass, _ in @archive { pass < @bookings.size and @bookings[pass].stage is :reported }
+
+  // The files account for the ledger, so a bill can be made from them.
+  claim every cell: Cell {
+    @ledger.delivered.has(cell) == (@ledger.book.owners.has(cell) and is_clear_in(@archive, cell))
+  }
+
+spec fn is_clear_in(archive: Map<PassId, Filed>, cell: Cell) -> Bool {
+  any _, filed in archive { filed.picture.clear.has(cell) }
+}
 
 pub fn Planner.new(take book: Book, take timetable: Timetable, patience: Minute) -> Planner {
   claim result.ledger.delivered.is_empty()
