@@ -34,3 +34,8 @@ grep -qF '8760h00: 290 of 290 cells delivered' out
 "$PROGRAM" large --backups a --satellites 20 --hours 600 --every 300 --rehearsals 1 > out
 grep -qF '600h00: 10000 of 10000 cells delivered' out
 grep -qE '^ +[1-9][0-9]*  pictures$' out
+
+# Many cells are pictured more than once, and each is billed once.
+"$PROGRAM" large --deliveries --backups a --satellites 20 --hours 600 --every 600 --rehearsals 1 > out
+grep -qE '^== Duplicated effort: [1-9]' out
+grep -qF '== Deliveries: 10000 cells, worth 42949672950000 ==' out
