@@ -10,6 +10,7 @@ that loses, delays and repeats messages.
     tmp/main --clouds 70 --loss 50        # worse weather, and a worse link
     tmp/main --late 80 --patience 0       # an impatient desk duplicates more work
     tmp/main --backups abe                # idle passes give three orders a second chance
+    tmp/main --deliveries                 # list each order's pictures, and what to bill
     tmp/main --log | grep 'pass 42:'      # one pass's messages, with a cancellation
     tmp/main orders/valley.txt --seed 2   # orders from a file
     tmp/main --help
@@ -57,6 +58,24 @@ Here's what they gain and cost on the valley, over seeds 1 to 1000:
 An order that isn't named can lose a little, since a pass with a backup gets other work only once
 its cancellation is acknowledged. The valley also takes up to about twice as long to run.
 
+## Deliveries
+With `--deliveries`, the closing account begins with the bill:
+
+    == Deliveries: 11 cells, worth 39 ==
+      confirmed  flown  pass  order  cells  worth
+           4h00   2h10     2      b      1      5
+           8h00   5h08     6      w      8     24
+           8h00   5h08     6      b      2     10  late
+
+Each reported picture has a line for each order with a clear cell in it, in the order that the desk
+first heard the reports. `confirmed` is when it heard, `flown` is the time of the pass, and `pass`
+is its number in the log. `worth` is `cells` times the order's value. A line that's confirmed after
+its order's due time is marked `late`, and is worth the same.
+
+**A cell is billed once,** with the first clear picture of it that the desk hears of. So `cells`
+leaves out those that an earlier line has, and is 0 for a picture that adds nothing. The total is
+the number of cells that the closing bulletin calls delivered.
+
 ## Orders
 Each order has a letter, a value for each of its cells, a due time in hours, and a name. Lines that
 begin with `#` are comments. The program exits with 1 for a mistake here, and with 2 for a bad
@@ -73,8 +92,8 @@ option or a file that it can't read.
   choose strips. A `satellite` has a `slot` for each pass. They share only `messages` and the
   `timetable`.
 - The world: `simulation` joins them by a `link` each, under a `sky`.
-- The output: `bulletin`, `forecast`, `effort`, `summary` and `journal`. For a rehearsal, `silence`
-  makes up what has become of the messages that haven't been answered.
+- The output: `bulletin`, `forecast`, `effort`, `billing`, `summary` and `journal`. For a rehearsal,
+  `silence` makes up what has become of the messages that haven't been answered.
 - Only for checking: `situation` states the planning rules for the claims, `handshake` is the worst
   network for one pass, and `auditor.tests` watches whole campaigns.
 
@@ -125,9 +144,13 @@ The numbers are those of the rules in NOTES.md.
   up a message, are only tested.
 - **Contact (5).** In a simulated minute in which the timetable has a satellite out of contact, its
   commands don't change, though it may fly a pass.
-- **Filing.** The first report of a pass files its picture, with whether it was a backup or being
-  canceled, and how many cells it delivered. The closing account that's made from those files is
-  only tested.
+- **Filing.** The first report of a pass files its picture, with when it came, whether it was a
+  backup or being canceled, and how many cells it delivered. The closing account that's made from
+  those files is only tested, apart from which cells are billed.
+- **Billing (2, 10).** In the list that the bill is printed from, each order has each of its
+  delivered cells just once, and no other cell. A cell is listed with a reported picture that shows
+  it clear, and the time of that picture's first report. That it's the first such picture, the order
+  of the lines, the lines with no cells, and the printed counts, worths and `late` are only tested.
 
 The claims and the code share a few short definitions, which are only tested: whether a strip has a
 cell, whether a pass has been flown, which strip the desk is counting on, and where the clouds are.
@@ -137,17 +160,18 @@ An independent auditor watches whole campaigns, with generated weather, faults a
 minute, it works out every command and receipt that the desk has to send, and every picture that has
 to be taken, and counts the replies. So it covers what the proofs leave out: that the simulation
 flies each pass, calls on the desk in each minute of contact, and hands each message to a link. The
-closing account of 20 rough campaigns is compared with the auditor's own records. With no cloud or
-faults, and generated fleets and due times, a small plot's cell is missed only if no pass could have
-delivered it in time. Each of those runs both with backups and without.
+closing accounts and bills of 20 rough campaigns are compared with the auditor's own records. With
+no cloud or faults, and generated fleets and due times, a small plot's cell is missed only if no
+pass could have delivered it in time. Each of those runs both with backups and without.
 
 Rehearsals are compared with real runs. Where nothing is left to chance, they deliver the same cells
 at the same times, with or without backups. On rough networks, they have about as many
 unacknowledged strips on board, and as many reports on their way.
 
 Example tests cover each option's setting and unit, the odds and delays of the faults, the orbits
-and the clouds, finishing the orders on a rough network, the forecast, reading orders, and the
-wording of the bulletins, the log and the closing account.
+and the clouds, finishing the orders on a rough network, the forecast, reading orders, the wording
+of the bulletins, the log and the closing account, and that `--deliveries` changes nothing else
+that's printed (11).
 
 ## What's checked at run time
 A timetable's passes have to be in order of time, which the proof of planning relies on. That,
