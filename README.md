@@ -98,62 +98,64 @@ option or a file that it can't read.
   network for one pass, and `auditor.tests` watches whole campaigns.
 
 ## What's proved
-The numbers are those of the rules in NOTES.md.
+The numbers are those of the rules in NOTES.md, which also defines outstanding value, backup value
+and when a booking holds a cell. A *free* pass is one with no booking.
 
-- **Delivery (1, 2).** The desk starts with nothing delivered. A reply delivers cells only if it's
-  the first report of its pass, and then just the ordered cells that it calls clear. Planning
-  delivers nothing, and no simulated minute takes back a delivery or changes its time. The ledger
-  never calls an order finished before each of its cells is delivered. When the simulation flies
-  a pass, its picture calls clear just the cells of its strip that the sky has clear at that time. A
-  satellite reports each picture that it's holding. The counts in a bulletin are only tested.
-- **Planning (3).** In a minute of contact, the desk reviews each of that satellite's passes over
-  the next two contact periods, earliest first, and no other. A free pass gets a strip within reach
-  whose outstanding value no other such strip beats, and is spare only if none has any. A cell has
-  its order's value unless it's delivered or another ordinary booking holds it against this pass,
-  just as NOTES.md says. Which of two equal strips wins is only tested.
-- **Backups (8, 9).** Only a spare pass is given a backup. It gets a strip within reach whose backup
-  value no other such strip beats, and stays idle only if none has any. A cell's outstanding value
-  is the same with a backup as without it. Each new backup has an undelivered cell of a named order
-  whose deadline it could meet, and a reviewed pass idles over such a cell only if that has a backup
-  that could too. A reviewed backup becomes ordinary just when NOTES.md says, and nothing else about
-  it changes unless it's then canceled. No review makes an ordinary booking a backup. That the
-  letters name the right orders is only tested.
-- **No waiting for a late picture (7).** Say that a pass could report by an order's due time, and
-  before the fleet stops. When the desk chooses or cancels its strip, each of that order's cells has
-  its full value, unless it's delivered or has an ordinary booking on another pass that could too.
-  A free pass isn't left idle or given a backup while such a cell is within its reach, though it may
-  be sent to a dearer strip.
-- **No cell is forgotten (6).** A free pass stays idle or gets a backup only if each ordered cell of
-  any value that it could picture is delivered, or has an ordinary booking whose report isn't
-  overdue. That the orders are finished in the end depends on the weather and the network, and is
-  only tested.
-- **Sending.** In that minute, the desk sends each of those passes its strip or its cancellation,
-  unless that's been acknowledged. It sends no command that isn't booked, and a receipt only for a
-  pass that has reported. That each report gets its receipt is only tested.
-- **Canceling (4).** A reviewed strip of either kind is canceled just when NOTES.md says. The pass
-  is then sent no other strip until the desk hears that very cancellation acknowledged, and none
-  after its report.
-- **Obeying.** Each node applies a message to the pass that it names, and to no other. Until a pass
-  is flown, its satellite loads any newer strip, drops a canceled one, and says so. The pass
-  pictures the strip that's loaded.
+The desk's plans:
+- **Planning (3).** In each minute of contact, the desk reviews just that satellite's passes over
+  the next two contact periods, earliest first. A free pass gets a strip with the greatest
+  outstanding value in its reach, and is spare only if no strip has any. Which of two equal strips
+  wins is only tested.
+- **No cell is forgotten (6).** The desk calls a pass spare only if each ordered cell in its reach
+  is delivered or has an ordinary booking. A booking no longer counts `--patience` hours after its
+  pass. That the orders get finished depends on the weather and the network, and is only tested.
+- **No waiting for a late picture (7).** If a pass can report in time for an order, a booking that
+  can't doesn't lower what that order's cells are worth to it. The pass may still be sent to a
+  dearer strip. This doesn't help an order that's already overdue, since no pass is in time for it.
+- **Backups (8, 9).** Only a spare pass is given a backup. It gets a strip with the greatest backup
+  value in its reach, and stays idle only if no strip has any. So each new backup has an undelivered
+  cell of a named order that it's in time for. No backup lowers a cell's outstanding value. A backup
+  becomes ordinary just when NOTES.md says, and an ordinary booking never becomes a backup.
+- **Canceling (4).** A review cancels a strip of either kind just when NOTES.md says. The pass gets
+  no other strip until the desk hears that very cancellation acknowledged, and none after its
+  report.
+
+The messages:
+- **Sending.** Each review sends the pass its strip or its cancellation, unless that's been
+  acknowledged. The desk sends no command that isn't booked, and a receipt only for a pass that has
+  reported.
+- **Obeying.** A message is applied only to the pass that it names. Until a pass is flown, its
+  satellite loads any newer strip that it hears of, drops a canceled one, and says so.
+- **Contact (5).** A satellite's commands don't change while it's out of contact.
+- **Pictures.** A pass pictures the strip that's loaded, and calls clear just the cells that are
+  clear at the time of the pass. A satellite reports each picture that it still has. That it keeps
+  the picture until the desk's receipt comes, and that each report gets a receipt, are only tested.
 - **Agreement (4).** However messages are lost, repeated or reordered, a satellite never holds or
   pictures a strip other than the one that the desk has booked or is canceling. A pass takes one
   picture at most, and every report gives just that picture. A strip that the desk takes to be
-  accepted is on board, or has been pictured. `handshake` proves this of one pass, using the real
-  `booking` and `slot`. That the simulation joins them in just that way, and that a link never makes
-  up a message, are only tested.
-- **Contact (5).** In a simulated minute in which the timetable has a satellite out of contact, its
-  commands don't change, though it may fly a pass.
-- **Filing.** The first report of a pass files its picture, with when it came, whether it was a
-  backup or being canceled, and how many cells it delivered. The closing account that's made from
-  those files is only tested, apart from which cells are billed.
+  accepted is on board, or has been pictured. This is proved of one pass, in `handshake`, which
+  joins the real `booking` and `slot` by a network of its own.
+
+The desk's records:
+- **Delivery (1, 2).** Nothing is delivered at the start. A pass's first report delivers the ordered
+  cells that it calls clear, and nothing else delivers any. No delivery is taken back or has its
+  time changed. An order isn't recorded as finished until each of its cells is delivered.
+- **Filing.** That first report's picture is filed with when it came, whether it was a backup or
+  being canceled, and how many cells it delivered.
 - **Billing (2, 10).** In the list that the bill is printed from, each order has each of its
   delivered cells just once, and no other cell. A cell is listed with a reported picture that shows
   it clear, and the time of that picture's first report. That it's the first such picture, the order
-  of the lines, the lines with no cells, and the printed counts, worths and `late` are only tested.
+  of the lines, and the lines with no cells are only tested.
 
-The claims and the code share a few short definitions, which are only tested: whether a strip has a
-cell, whether a pass has been flown, which strip the desk is counting on, and where the clouds are.
+All of those proofs stop at the same places. These are only tested:
+- **What goes in:** reading the orders and the options, including the letters of `--backups`, and
+  making the timetable and the clouds.
+- **What's printed:** the maps, the bulletins, the forecasts, the log and the closing account. That
+  includes every column of the bill, and its totals.
+- **The simulation:** that it flies each pass on time, calls on the desk in each minute of contact,
+  and carries messages as `handshake` assumes, without making any up.
+- **Three short definitions** that the claims share with the code: whether a strip has a cell,
+  whether a pass has been flown, and which strip the desk is counting on.
 
 ## What's only tested
 An independent auditor watches whole campaigns, with generated weather, faults and fleets. For each
