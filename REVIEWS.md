@@ -46,3 +46,73 @@ Each of these follows from README.md or NOTES.md, so I don't count it as a bug, 
 5. **Should a doubtful map be refused?** Spaces before a row are dropped, so the rows `aa` and
    `     bb` put b just south of a. And a file that's cut short after a whole row is taken as a
    smaller order: the valley's first 19 lines end with `237 of 237 cells delivered`.
+
+## 2027-01-09, of 54ef9ee: one bug, of speed
+
+This is a second review of the same code, so it looks where the first didn't. I found no wrong
+delivery or bill, and no panic. The first review's five questions are still open.
+
+### The bug
+**A long campaign takes minutes, though its work was done on the first day.**
+- **Input:** a file with the three lines `order a 1 24 A`, `map` and `a`, and
+  `--satellites 100 --contact-every 1 --contact-minutes 60 --rehearsals 1 --hours 8760`.
+- **The right answer:** the same output in seconds, or tens of them. The one cell is delivered
+  within four hours, and every later pass is idle, so each day has as little to do as the last.
+- **What it did:** it took 400 s, where a tenth of the hours takes 4.8 s. The time grows with about
+  the square of `--hours`. With 20 satellites and `--every 8760`, it's 1.4, 4.4, 19 and 80 s for
+  1095, 2190, 4380 and 8760 hours.
+- **Milder inputs are slow too.** These have `--rehearsals 1 --every 8760`, which are README.md's
+  remedies. A user who doesn't know how long the orders need would ask for plenty of hours.
+
+  | Orders and fleet | Enough `--hours` to finish | `--hours 8760` |
+  |-|-|-|
+  | The valley, `--satellites 100 --contact-every 2 --contact-minutes 10` | 24: 0.2 s | 75 s |
+  | 200 by 200 cells, `--satellites 20` | 1000: 22 s | 112 s |
+
+Times are of `stet build`, with up to four runs at once on four cores.
+
+### For the owner to decide
+These are numbered on from the first review's.
+
+6. **Is a forecast good enough if it gives 1 chance in 10 to orders that are mostly on time?**
+   NOTES.md says that a rehearsal explains each pass's silence by itself, though a contact fails for
+   all at once. That matters when an order depends on one contact. Take `order a 1 48 A`, 70 rows of
+   `aa`, and `--satellites 1 --contact-every 24 --clouds 0 --hours 48`, with the default faults. The
+   table is of the bulletin at 24h00, over seeds 1 to 2000. Seed 17 says 0/20, and is done at 41h03.
+   The word `ENDANGERED` is still fair for the first two rows, but the odds aren't. With
+   `--outages 2`, 33 of the 39 runs in the second row are on time, so the word is wrong too. It
+   happens even where the desk knows that the contact worked: with `--late 0 --seed 25`, four of the
+   five strips are acknowledged, and the forecast at 24h00 is 1/20, but the order is on time.
+
+   | Forecast      | Runs | Mean forecast | Really on time |
+   |---------------|------|---------------|----------------|
+   | 0/20          | 190  | 0%            | 19%            |
+   | 1/20 to 5/20  | 111  | 10%           | 63%            |
+   | 16/20 or more | 1371 | 90%           | 89%            |
+
+7. **Should a map row that begins with `#` be refused?** It's a comment, but `#` is also the
+   bulletins' mark for a delivered cell. The rows `##aa`, `.aaa` and `#aaa` are taken as one row,
+   with no warning, and the run ends with `3 of 3 cells delivered`, where 8 were drawn.
+8. **Should `--backups a --backups b` mean `ab`?** It means `b`, as the last of any repeated option
+   wins, so order a gets no backups and there's no warning.
+9. **Should `--max-delay` limit a repeated command?** The help calls it the most that a repeated
+   message takes, but by rule 5 a command also waits for a contact. With
+   `--max-delay 1 --contact-every 24 --echoes 100 --log`, a capture that's last sent to pass 30 at
+   1h17 is heard again at 25h14.
+
+### What else I tried
+- **One change at a time,** in about 1,200 random campaigns, with faults from 0 to 100%, contacts of
+  1 to 60 minutes, and backups. `--every`, `--rehearsals`, multiplying all the values and reversing
+  the `order` lines changed no message or picture, and `--log` changed no other line. The network's
+  counts fitted the log. No pass was given more than six strips.
+- **The harm that backups can do.** In six settings of the valley, with 300 seeds each, an order
+  that wasn't named lost at most 4 points of its chance of being on time. In 5,108 small campaigns
+  with no cloud or faults, backups never made an order late.
+- **Forecasts with 300 rehearsals,** for a small plot and one to three satellites, in five settings.
+  They fitted the outcomes, but for a few cases like those of question 6.
+- **Memory.** The valley takes 1.3 GB with `--late 100 --max-delay 8760 --contact-minutes 60` for a
+  year. With the default faults, no run that I measured took more than 120 MB.
+- **More odd input:** Latin-1, UTF-16, bare CRs, NULs, a folder, an empty file, `-`, and misspelled
+  options and numbers. Each was read sensibly, or refused with a message.
+- **README.md's sample bulletin,** and what it says of pass 42 and of an impatient desk. They're
+  right.
