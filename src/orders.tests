@@ -34,6 +34,22 @@ test "each mistake is reported with its line" {
   expect parse("order a 1 1 A\nmap\n..") fails Invalid { line: 1, problem: :not_on_map }
 }
 
+test "a row that begins with # is refused, and isn't taken for a comment" {
+  expect parse("order a 1 8 A\nmap\n##aa\n.aaa\n#aaa\n") fails Invalid {
+    line: 3,
+    problem: :unknown_mark,
+  }
+
+  expect parse("order a 1 8 A\nmap\na\n{each("#", "# ", "#note", "#\tnote")}") fails Invalid {
+    line: 4,
+    problem: :unknown_mark,
+  }
+}
+
+test "before the map, any line that begins with # is a comment" {
+  expect parse("#\n#map\norder a 1 8 A\n  ##aa\nmap\na") == parse("order a 1 8 A\nmap\na")
+}
+
 test "a damaged drawing is refused, or gives cells that are on its map" (position: u16, mark: u8) {
   var damaged = copy two_farms.bytes
   damaged[Int(position) % damaged.size] = mark
