@@ -67,3 +67,43 @@ test "backups go to just the orders that are named, in any order and however oft
   expect book.orders.map(order => order.gets_backups) == chosen
   expect book.has_backups() == (letters != "")
 }
+
+table Mark | text: Str {
+  dot      | "."
+  ordered  | "a"
+  hash     | "#"
+}
+
+table Aside | text: Str {
+  empty     | ""
+  spaces    | " \t "
+  comment   | "# a."
+  indented  | "\t  #  a"
+}
+
+data Row { above: Aside?, marks: [Mark; 2], has_spaces_after: Bool }
+type Rows = List<Row> where it.size <= 4
+
+// The last row is always `aa`, so that the order is on the map.
+test "each row is read where it was drawn, or the first that can't be is refused" (drawn: Rows) {
+  rows = drawn + [Row { above: none, marks: [:ordered, :ordered], has_spaces_after: false }]
+  var text = "order a 1 8 A\nmap\n", cells = List<Cell>(), mistakes = List<Invalid>()
+  for index, row in rows {
+    if row.above is some(aside) { text.add("{aside.text}\n") }
+    for column, mark in row.marks {
+      text.add(mark.text)
+      if mark is :ordered { cells.push(Cell { column, row: index }) }
+    }
+
+    text.add(if row.has_spaces_after { " \t\n" } else { "\n" })
+    line = text.lines().size
+    if row.marks.has(:hash) { mistakes.push(Invalid { line, problem: :unknown_mark }) }
+  }
+
+  book = parse(text) catch invalid {
+    expect invalid == mistakes.first()
+    return
+  }
+
+  expect mistakes.is_empty() and book.rows == rows.size and book.cells_of(0) == cells
+}
