@@ -25,6 +25,7 @@
 10. No delivered cell is left off the bill, or billed to another order. By rule 2, none is billed
     twice.
 11. `--deliveries` changes nothing else that's printed.
+12. Every row of the map is read where it was drawn, or the orders are refused.
 
 ## Other rules
 - A strip is a rectangle as wide as its satellite's swath. Of equally valuable strips, the shortest

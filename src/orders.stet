@@ -96,12 +96,14 @@ fn parse_map(lines: [Line], orders: [Order]) -> Map<Cell, Size> {
   owners
 }
 
-// Leaves out blank lines and comments.
+// Leaves out blank lines and comments. In the map, a comment needs a space and some text after its
+// `#`, so that no row is taken for one.
 fn meaningful_lines(text: Str) -> List<Line> {
-  var lines = List<Line>()
+  var lines = List<Line>(), is_in_map = false
   for index, line in text.lines() {
     trimmed = line.trim()
-    if trimmed.is_empty() or trimmed.starts_with("#") { continue }
+    if trimmed.is_empty() or trimmed.starts_with(if is_in_map { "# " } else { "#" }) { continue }
+    if trimmed == "map" { is_in_map = true }
     lines.push(Line { number: index + 1, text: trimmed })
   }
 
