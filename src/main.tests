@@ -128,6 +128,32 @@ test "bad orders exit with 1, and a bad command line with 2" with scenarios {
   })
 }
 
+test "a row that's indented differently from the first is refused" with scenarios {
+  with_tool(() => {
+    write_file("orders", "order a 1 8 A\norder b 2 8 B\nmap\n# north\naa\n\n     bb\n")
+    expect run_command("orders") == CommandResult {
+      exit_code: 1,
+      stderr: "cloudy: line 7: this row is indented differently from the first\n",
+    }
+  })
+}
+
+test "a whole map can be indented, and its comments as they like" with scenarios {
+  with_tool(() => {
+    write_file("flush", "order a 1 8 A\norder b 2 8 B\nmap\naa.\n.bb\n")
+    write_file(
+      "indented",
+      "#orders\n  order a 1 8 A\norder b 2 8 B\n map\n"
+        + "   aa.  \n# the road\n \n      # and the river\n   .bb\n",
+    )
+
+    options = "--hours 8 --satellites 2 {calm} --rehearsals 1"
+    result = run_command("indented {options}")
+    expect result == run_command("flush {options}")
+    expect result.stdout.contains("== 8h00: 4 of 4 cells delivered ==\n  ##.\n  .##\n")
+  })
+}
+
 test "a run ends with an account of its effort" with scenarios {
   with_tool(() => {
     output = run_command("plot --clouds 0 --loss 0 --outages 0 --late 0 --echoes 0").stdout
