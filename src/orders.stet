@@ -39,6 +39,7 @@ pub table Problem | message: Str {
   bad_value       | "a cell's value has to be a whole number from 1 to 4294967295"
   bad_due         | "the due time has to be a whole number of hours from 0 to 8760"
   no_map          | "expected `map`, and then its rows"
+  uneven_indent   | "this row is indented differently from the first"
   uneven_row      | "this row isn't as long as the first"
   unknown_mark    | "each cell has to be a dot or an order's letter"
   not_on_map      | "this order has no cells on the map"

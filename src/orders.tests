@@ -81,15 +81,30 @@ table Aside | text: Str {
   indented  | "\t  #  a"
 }
 
-data Row { above: Aside?, marks: [Mark; 2], has_spaces_after: Bool }
+table Indent | text: Str {
+  flush      | ""
+  space      | " "
+  tab        | "\t"
+  space_tab  | " \t"
+  tab_space  | "\t "
+}
+
+// A row with no indent of its own has the map's.
+data Row { above: Aside?, indent: Indent?, marks: [Mark; 2], has_spaces_after: Bool }
 type Rows = List<Row> where it.size <= 4
 
 // The last row is always `aa`, so that the order is on the map.
-test "each row is read where it was drawn, or the first that can't be is refused" (drawn: Rows) {
-  rows = drawn + [Row { above: none, marks: [:ordered, :ordered], has_spaces_after: false }]
+test "each row is read where it was drawn, or the first that can't be is refused" (
+  drawn: Rows,
+  usual: Indent,
+) {
+  last = Row { above: none, indent: none, marks: [:ordered, :ordered], has_spaces_after: false }
+  rows = drawn + [last]
   var text = "order a 1 8 A\nmap\n", cells = List<Cell>(), mistakes = List<Invalid>()
   for index, row in rows {
     if row.above is some(aside) { text.add("{aside.text}\n") }
+    indent = row.indent else usual
+    text.add(indent.text)
     for column, mark in row.marks {
       text.add(mark.text)
       if mark is :ordered { cells.push(Cell { column, row: index }) }
@@ -97,6 +112,10 @@ test "each row is read where it was drawn, or the first that can't be is refused
 
     text.add(if row.has_spaces_after { " \t\n" } else { "\n" })
     line = text.lines().size
+    if indent != (rows[0].indent else usual) {
+      mistakes.push(Invalid { line, problem: :uneven_indent })
+    }
+
     if row.marks.has(:hash) { mistakes.push(Invalid { line, problem: :unknown_mark }) }
   }
 
