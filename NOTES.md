@@ -82,5 +82,7 @@
   `--echoes 0`. A late or echoed reply may reach the desk between contacts.
 - Once every cell is delivered, only the closing bulletin is printed.
 - A cell belongs to one order at most, and there are at most 26 orders, one for each letter.
-- Blank lines, and spaces around a line, are ignored even in the map. Only dots move a row east.
+- Blank lines, and spaces after a line, are ignored even in the map. Any line but a row may be
+  indented freely. Only dots move a row east.
+- The first bad row is refused: for its indentation, or else for a mark, or else for its length.
 - Nodes don't crash or lie, and their clocks agree.

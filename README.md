@@ -79,8 +79,9 @@ the number of cells that the closing bulletin calls delivered.
 ## Orders
 Each order has a letter, a value for each of its cells, a due time in hours, and a name. Before
 `map`, lines that begin with `#` are comments. After it, a comment begins with `#`, a space and some
-text, and any other line that begins with `#` is refused. The program exits with 1 for a mistake
-here, and with 2 for a bad option or a file that it can't read.
+text, and any other line that begins with `#` is refused. Each row has to begin with the same spaces
+and tabs as the first. The program exits with 1 for a mistake here, and with 2 for a bad option or a
+file that it can't read.
 
     order a 3 48 Alder wheatlands
     order b 5 36 Bramley orchards

@@ -47,7 +47,7 @@ pub table Problem | message: Str {
 
 pub data Invalid { line: Int, problem: Problem }
 
-data Line { number: Int, text: Str }
+data Line { number: Int, indent: Str, text: Str }
 
 fn parse_order(line: Str) -> Order {
   words = line.words().list()
@@ -82,6 +82,10 @@ fn parse_orders(lines: [Line]) -> List<Order> {
 fn parse_map(lines: [Line], orders: [Order]) -> Map<Cell, Size> {
   var owners = Map<Cell, Size>()
   for row, line in lines {
+    if line.indent != lines[0].indent {
+      fail Invalid { line: line.number, problem: :uneven_indent }
+    }
+
     for column, mark in line.text.bytes {
       if mark == '.' { continue }
       owner = orders.find_where(order => order.letter == mark)
@@ -105,7 +109,8 @@ fn meaningful_lines(text: Str) -> List<Line> {
     trimmed = line.trim()
     if trimmed.is_empty() or trimmed.starts_with(if is_in_map { "# " } else { "#" }) { continue }
     if trimmed == "map" { is_in_map = true }
-    lines.push(Line { number: index + 1, text: trimmed })
+    indent = line.trim_suffix(line.trim_start())
+    lines.push(Line { number: index + 1, indent, text: trimmed })
   }
 
   lines
