@@ -934,3 +934,51 @@ test "the bill includes a picture taken in spite of a cancellation" with scenari
       """
   })
 }
+
+test "an overdue order doesn't wait for a picture that can't be reported" with scenarios {
+  with_tool(() => {
+    book = "order a 1 0 A\nmap\na{".".repeat(39)}\n"
+    expect bill_for(book, "--hours 8 --seed 5 {calm}") == """
+      == Deliveries: 1 cells, worth 1 ==
+        confirmed  flown  pass  order  cells  worth
+             6h36   5h02     9      a      1      1  late
+      """
+    expect bill_for(plot_due(6), "--seed 833 --hours 24 {rare_contact} {calm}") == """
+      == Deliveries: 4 cells, worth 4 ==
+        confirmed  flown  pass  order  cells  worth
+            14h23  12h19    14      a      4      4  late
+      """
+  })
+}
+
+test "a booking that can't be reported gives way under cloud and faults too" with scenarios {
+  book = "order a 2 4 Apples\norder b 1 14 Barley\nmap\n" + "..aaaa......bbbb..\n".repeat(2)
+  options = "--hours 24 --satellites 4 --contact-every 9 --clouds 30"
+  with_tool(() => {
+    expect bill_for(book, "--seed 50 {options}") == """
+      == Deliveries: 16 cells, worth 24 ==
+        confirmed  flown  pass  order  cells  worth
+            15h46   3h12     5      b      4      4  late
+            19h18   1h57     2      b      4      4  late
+            19h18   7h11    11      a      3      6  late
+            19h18   9h48    16      a      1      2  late
+            19h18  15h02    25      b      0      0  late
+            21h38  15h05    26      a      4      8  late
+      """
+    expect outline(book, "--seed 50 {options} --rehearsals 1") == """
+      == Duplicated effort: 2 of 18 clear looks at ordered cells ==
+      6 took a picture that was wanted
+      commands 93 33 0 5
+      replies 191 93 69 7
+      """
+    expect bill_for(book, "--seed 548 {options}") == """
+      == Deliveries: 11 cells, worth 18 ==
+        confirmed  flown  pass  order  cells  worth
+            12h14   3h40     5      a      3      6  late
+            12h14   7h40    12      b      4      4
+            12h15   5h40     9      a      4      8  late
+            15h13   7h24    11      a      0      0  late
+            17h54  11h19    17      b      0      0  late
+      """
+  })
+}
