@@ -108,9 +108,12 @@ test "with no cloud or faults, a small plot's cell is missed only if no pass cou
       patience: patience * hour,
     })
 
-    while not world.is_over() and world.now <= due * hour { _ = world.step() }
-    for cell, _ in plot.owners {
-      expect world.desk.ledger.delivered.has(cell) == could_deliver(world, cell, world.now - 1)
+    // That holds at the order's due time, and again when the fleet stops.
+    for until in [due * hour, hours * hour] {
+      while not world.is_over() and world.now <= until { _ = world.step() }
+      for cell, _ in plot.owners {
+        expect world.desk.ledger.delivered.has(cell) == could_deliver(world, cell, world.now - 1)
+      }
     }
   }
 }

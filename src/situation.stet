@@ -196,10 +196,32 @@ pub proof fn never_waits_in_vain(situation: Situation, pass: PassId, cell: Cell)
     }
 }
 
+// Says that a picture by this pass could come down at all. It's put as a customer would put it, too.
+spec fn Situation.could_come_down(self, pass: Int) -> Bool {
+  flight = @timetable.passes.get(pass) else return false
+  contacts = @timetable.contacts.get(flight.satellite) else return false
+  any minute in flight.at..@timetable.end { contacts.includes(minute) }
+}
+
+// No order waits for a picture that will never come, whenever it's due. To a pass whose picture could
+// come down, a cell has its full value until it's delivered, or booked for another such pass.
+pub proof fn never_waits_for_nothing(situation: Situation, pass: PassId, cell: Cell) {
+  require situation.could_come_down(pass)
+  claim situation.cell_value(:ordinary, pass, cell) == situation.ordered_value(cell)
+    or situation.ledger.delivered.has(cell)
+    or any other, booking in situation.bookings {
+      other != pass
+        and booking.kind is :ordinary
+        and booking.wanted() is some(booked)
+        and booked.has(cell)
+        and situation.could_come_down(other)
+    }
+}
+
 // No cell is forgotten, or passed over for a backup. A free pass is left idle or given a backup
 // only if each ordered cell that it could picture has been delivered, or has an ordinary booking
-// whose report isn't overdue. If the spare pass could have met the cell's deadline, so can that
-// one.
+// whose report isn't overdue. If the spare pass could have met the cell's deadline, or got its
+// picture down at all, so can that one.
 pub proof fn is_spare_only_when_done(
   situation: Situation,
   pass: PassId,
@@ -218,6 +240,7 @@ pub proof fn is_spare_only_when_done(
       and situation.now < flight.at + max(situation.patience, 0)
       and (situation.could_meet_deadline(other, cell)
         or not situation.could_meet_deadline(pass, cell))
+      and (situation.could_come_down(other) or not situation.could_come_down(pass))
   }
 
   cell_is_at_most_strip(situation, :ordinary, pass, strip, cell)
