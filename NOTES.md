@@ -26,6 +26,7 @@
     twice.
 11. `--deliveries` changes nothing else that's printed.
 12. Every row of the map is read where it was drawn, or the orders are refused.
+13. A pass that can report before the fleet stops is never kept from a cell by a booking that can't.
 
 ## Other rules
 - A strip is a rectangle as wide as its satellite's swath. Of equally valuable strips, the shortest
@@ -42,7 +43,9 @@
   sooner. A pass is in time for an order if its report time is at or before the cutoff.
 - A booking that isn't in time for a cell's order doesn't hold that cell against a pass that is,
   whether that pass is choosing a strip or might cancel one. This goes cell by cell, even if the
-  booking is acknowledged or flown. Every other hold stands, so the late booking may be canceled.
+  booking is acknowledged or flown. In the same way, a booking whose report time is after the
+  campaign's last minute holds no cell against a pass whose report time isn't, whenever the order is
+  due. Every other hold stands, so the late booking may be canceled.
 - An ordinary strip is canceled when it's worth nothing, or when another is worth at least twice as
   much and there's a later minute of contact before the pass.
 - To a pass, a cell's backup value is its order's value if `--backups` names that order, the cell

@@ -61,11 +61,12 @@ its cancellation is acknowledged. The valley also takes up to about twice as lon
 ## Deliveries
 With `--deliveries`, the closing account begins with the bill:
 
-    == Deliveries: 11 cells, worth 39 ==
+    == Deliveries: 15 cells, worth 59 ==
       confirmed  flown  pass  order  cells  worth
            4h00   2h10     2      b      1      5
            8h00   5h08     6      w      8     24
            8h00   5h08     6      b      2     10  late
+           9h13   7h09     8      b      4     20  late
 
 Each reported picture has a line for each order with a clear cell in it, in the order that the desk
 first heard the reports. `confirmed` is when it heard, `flown` is the time of the pass, and `pass`
@@ -111,9 +112,9 @@ The desk's plans:
 - **No cell is forgotten (6).** The desk calls a pass spare only if each ordered cell in its reach
   is delivered or has an ordinary booking. A booking no longer counts `--patience` hours after its
   pass. That the orders get finished depends on the weather and the network, and is only tested.
-- **No waiting for a late picture (7).** If a pass can report in time for an order, a booking that
-  can't doesn't lower what that order's cells are worth to it. The pass may still be sent to a
-  dearer strip. This doesn't help an order that's already overdue, since no pass is in time for it.
+- **No waiting for a late picture (7, 13).** If a pass can report in time for an order, a booking
+  that can't doesn't lower what that order's cells are worth to it. The same goes for reporting
+  before the fleet stops, even if the order is overdue. The pass may still be sent to a dearer strip.
 - **Backups (8, 9).** Only a spare pass is given a backup. It gets a strip with the greatest backup
   value in its reach, and stays idle only if no strip has any. So each new backup has an undelivered
   cell of a named order that it's in time for. No backup lowers a cell's outstanding value. A backup
@@ -166,7 +167,8 @@ to be taken, and counts the replies. So it covers what the proofs leave out: tha
 flies each pass, calls on the desk in each minute of contact, and hands each message to a link. The
 closing accounts and bills of 20 rough campaigns are compared with the auditor's own records. With
 no cloud or faults, and generated fleets and due times, a small plot's cell is missed only if no
-pass could have delivered it in time. Each of those runs both with backups and without.
+pass could have delivered it, both at its due time and at the end. Each of those runs both with
+backups and without.
 
 Rehearsals are compared with real runs. Where nothing is left to chance, they deliver the same cells
 at the same times, with or without backups. On rough networks, they have about as many

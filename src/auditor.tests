@@ -61,6 +61,11 @@ fn is_in_time(world: Simulation, id: PassId, order: Order) -> Bool {
   has_contact(world, pass.satellite, pass.at, min(order.due + 1, world.desk.timetable.end))
 }
 
+fn can_report(world: Simulation, id: PassId) -> Bool {
+  pass = world.desk.timetable.passes[id]
+  has_contact(world, pass.satellite, pass.at, world.desk.timetable.end)
+}
+
 // Says that one of these other passes' requests holds the cell against this pass.
 fn is_held(
   requests: Map<PassId, Request>,
@@ -78,6 +83,7 @@ fn is_held(
       and not request.is_canceling
       and now < world.desk.timetable.passes[other].at + wait
       and (is_in_time(world, other, order) or not is_in_time(world, pass, order))
+      and (can_report(world, other) or not can_report(world, pass))
   })
 }
 

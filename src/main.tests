@@ -886,11 +886,12 @@ test "one picture can be on time for one order and late for another" with scenar
   options = "--seed 21473 --hours 12 --satellites 3 {calm} --clouds 30"
   with_tool(() => {
     expect bill_for(book, options) == """
-      == Deliveries: 11 cells, worth 39 ==
+      == Deliveries: 15 cells, worth 59 ==
         confirmed  flown  pass  order  cells  worth
              4h00   2h10     2      b      1      5
              8h00   5h08     6      w      8     24
              8h00   5h08     6      b      2     10  late
+             9h13   7h09     8      b      4     20  late
       """
   })
 }

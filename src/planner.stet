@@ -105,10 +105,12 @@ fn Planner.held_by_others(self, kind: Kind, pass: PassId, now: Minute) -> List<H
   holds
 }
 
-// A booking that would report too late for the cell's order gives way to a pass that's in time.
+// A booking that would report too late for the cell's order gives way to a pass that's in time, and
+// one that can't report at all gives way to a pass that can.
 fn Planner.keeps_away(self, hold: Hold, pass: PassId, cell: Cell, due: Minute) -> Bool {
   hold.strip.has(cell)
     and (@timetable.is_in_time(hold.pass, due) or not @timetable.is_in_time(pass, due))
+    and (@timetable.can_report(hold.pass) or not @timetable.can_report(pass))
 }
 
 fn Planner.may_back_up(self, pass: PassId, order: Order) -> Bool {

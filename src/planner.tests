@@ -156,6 +156,9 @@ test "a booking gives up just the cells that it's too late for, to a pass that i
     (110, 109, 111, none),
     (110, 109, 110, some(whole)),
     (111, 110, 110, none),
+    (399, 398, 400, none),
+    (400, 399, 400, some(whole)),
+    (401, 400, 400, none),
   )
 
   (is_accepted, now) = each((false, 0), (true, 0), (true, 50))
@@ -173,6 +176,13 @@ test "a timely booking isn't canceled for a late one, which goes only if it has 
   _ = desk.commands(1, 0)
   expect desk.commands(1, 0) == [:capture(1, if is_canceled { whole } else { north })]
   expect desk.commands(0, 0) == [if is_canceled { :cancel(1) } else { :capture(1, whole) }]
+}
+
+test "a booking that can't report is canceled for one that can, though both are late" {
+  var desk = rival_passes([400, 399])
+  _ = desk.commands(0, 0)
+  _ = desk.commands(1, 0)
+  expect desk.commands(1, 0) == [:capture(1, whole)] and desk.commands(0, 0) == [:cancel(1)]
 }
 
 test "a pass that flies in a minute of contact can report in that minute" {

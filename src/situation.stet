@@ -38,11 +38,19 @@ spec fn Situation.is_in_time(self, pass: Int, cell: Cell) -> Bool {
   any minute in flight.at..=cutoff { contacts.includes(minute) }
 }
 
+// Says that the pass's report time is at or before the campaign's last minute.
+spec fn Situation.can_report(self, pass: Int) -> Bool {
+  flight = @timetable.passes.get(pass) else return false
+  contacts = @timetable.contacts.get(flight.satellite) else return false
+  any minute in flight.at..@timetable.end { contacts.includes(minute) }
+}
+
 // Says that the holder's booking keeps the pass away from the cell.
 spec fn Situation.holds_against(self, kind: Kind, holder: Int, pass: PassId, cell: Cell) -> Bool {
   holder != pass
     and @counts_on(kind, holder, cell)
     and (@is_in_time(holder, cell) or not @is_in_time(pass, cell))
+    and (@can_report(holder) or not @can_report(pass))
 }
 
 pub spec fn Situation.is_held_by_another(self, kind: Kind, pass: PassId, cell: Cell) -> Bool {
@@ -196,17 +204,10 @@ pub proof fn never_waits_in_vain(situation: Situation, pass: PassId, cell: Cell)
     }
 }
 
-// Says that a picture by this pass could come down at all. It's put as a customer would put it, too.
-spec fn Situation.could_come_down(self, pass: Int) -> Bool {
-  flight = @timetable.passes.get(pass) else return false
-  contacts = @timetable.contacts.get(flight.satellite) else return false
-  any minute in flight.at..@timetable.end { contacts.includes(minute) }
-}
-
-// No order waits for a picture that will never come, whenever it's due. To a pass whose picture could
-// come down, a cell has its full value until it's delivered, or booked for another such pass.
+// No order waits for a picture that will never come, whenever it's due. To a pass whose picture
+// could come down, a cell has its full value until it's delivered, or booked for another such pass.
 pub proof fn never_waits_for_nothing(situation: Situation, pass: PassId, cell: Cell) {
-  require situation.could_come_down(pass)
+  require situation.can_report(pass)
   claim situation.cell_value(:ordinary, pass, cell) == situation.ordered_value(cell)
     or situation.ledger.delivered.has(cell)
     or any other, booking in situation.bookings {
@@ -214,7 +215,7 @@ pub proof fn never_waits_for_nothing(situation: Situation, pass: PassId, cell: C
         and booking.kind is :ordinary
         and booking.wanted() is some(booked)
         and booked.has(cell)
-        and situation.could_come_down(other)
+        and situation.can_report(other)
     }
 }
 
@@ -240,7 +241,7 @@ pub proof fn is_spare_only_when_done(
       and situation.now < flight.at + max(situation.patience, 0)
       and (situation.could_meet_deadline(other, cell)
         or not situation.could_meet_deadline(pass, cell))
-      and (situation.could_come_down(other) or not situation.could_come_down(pass))
+      and (situation.can_report(other) or not situation.can_report(pass))
   }
 
   cell_is_at_most_strip(situation, :ordinary, pass, strip, cell)

@@ -42,11 +42,17 @@ pub fn Timetable.first_pass_from(self, time: Minute) -> Size {
   @passes.partition_point(pass => pass.at < time)
 }
 
+fn Timetable.report_time(self, pass: Size) -> Minute {
+  flight = @passes[pass]
+  @contacts[flight.satellite].next(flight.at)
+}
+
+// Says whether the pass can report before the fleet stops.
+pub fn Timetable.can_report(self, pass: Size) -> Bool { @report_time(pass) < @end }
+
 // Says whether the pass can report by this due time, and before the fleet stops.
 pub fn Timetable.is_in_time(self, pass: Size, due: Minute) -> Bool {
-  flight = @passes[pass]
-  reports_at = @contacts[flight.satellite].next(flight.at)
-  reports_at <= due and reports_at < @end
+  @report_time(pass) <= due and @can_report(pass)
 }
 
 pub data Fleet { satellites: Size, contact_period: Minute, contact_length: Minute }
