@@ -39,3 +39,12 @@ grep -qE '^ +[1-9][0-9]*  pictures$' out
 "$PROGRAM" large --deliveries --backups a --satellites 20 --hours 600 --every 600 --rehearsals 1 > out
 grep -qE '^== Duplicated effort: [1-9]' out
 grep -qF '== Deliveries: 10000 cells, worth 42949672950000 ==' out
+
+# The work is done on the first day, and the rest of the year is idle.
+printf 'order a 1 24 A\nmap\na\n' > cell
+year='--hours 8760 --every 8760 --rehearsals 1'
+timeout 20 "$PROGRAM" cell $year --satellites 20 --contact-every 1 --contact-minutes 60 > out
+grep -qxF '  replies   1347938  598909  660992   46750' out
+
+timeout 30 "$PROGRAM" $year --satellites 100 --contact-every 2 --contact-minutes 10 > out
+grep -qxF '  replies   2118694  833217  853161   80060' out
