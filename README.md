@@ -35,7 +35,10 @@ same run.
 
 Rehearsals take most of the time. The valley takes under a second, and 200 by 200 cells with 20
 satellites about 40 seconds, so lower `--rehearsals` for a large map. Do that too, or raise
-`--every`, if orders stay open for weeks: a month on a dead network takes a minute or two.
+`--every`, if orders stay open for weeks: a month on a dead network takes a minute or two. Once every
+cell is delivered, each further day costs about the same, whatever the map: a year of 100 satellites
+that are always in contact takes about 15 seconds. Only the traffic can still grow, if a
+`--max-delay` of months keeps reports waiting for their receipts.
 
 ## Backups
 `--backups LETTERS` names the orders that get a second chance. A pass with nothing outstanding in

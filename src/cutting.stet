@@ -127,6 +127,8 @@ pub fn best_cut(worth: Worth, reach: Reach) -> Cut? {
     none => is_barren(worth, reach)
   }
 
+  if worth.is_empty() { return none }
+
   var best = Run {}, best_west = reach.west
   for west in reach.west..reach.east - reach.swath + 1 {
     invariant is_run_at(worth, reach, best_west, best)

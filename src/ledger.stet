@@ -54,4 +54,11 @@ pub fn Ledger.progress(self, order: Size) -> Progress {
   }
 }
 
-pub fn Ledger.is_complete(self) -> Bool { @delivered.size == @book.owners.size }
+pub fn Ledger.is_complete(self) -> Bool {
+  claim if result {
+    every cell, _ in @book.owners { @delivered.has(cell) }
+  }
+
+  proof pigeonhole(@delivered.keys(), cell => cell, @book.owners.keys())
+  @delivered.size == @book.owners.size
+}

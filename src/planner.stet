@@ -122,9 +122,15 @@ fn Planner.may_back_up(self, pass: PassId, order: Order) -> Bool {
 fn Planner.worth(self, kind: Kind, pass: PassId, now: Minute) -> Worth {
   claim @situation(now).is_listed_in(kind, pass, result)
 
+  band = @timetable.passes[pass].reach.band()
+
+  // The rest takes longer the larger the map, and a campaign may run on long after its work is
+  // done.
+  if @ledger.is_complete() { return Worth() }
+
   holds = @held_by_others(kind, pass, now)
   var worth = Worth()
-  cells = @timetable.passes[pass].reach.band().cells()
+  cells = band.cells()
   for at, cell in cells {
     invariant every seen: Cell {
       (worth.get(seen) else 0)

@@ -4,9 +4,19 @@ import ./grid { Cell, Picture }
 import ./messages { Command, Downlink, PassId, Reply, Uplink }
 import ./slot { Slot }
 
-pub type Satellite { pub readonly slots: Map<PassId, Slot> }
+pub type Satellite {
+  pub readonly slots: Map<PassId, Slot>,
 
-pub fn Satellite.new(take slots: Map<PassId, Slot> = Map()) -> Satellite { Satellite { slots } }
+  // Slots pile up over a campaign, so only these are searched for reports. They stay in the order
+  // that they were first used, since that decides which of the reports the link loses.
+  in_use: Set<PassId>,
+}
+  claim every pass, slot in @slots { slot.contents is :handed_over or @in_use.has(pass) }
+  claim every pass in @in_use { @slots.has(pass) }
+
+pub fn Satellite.new(take slots: Map<PassId, Slot> = Map()) -> Satellite {
+  Satellite { in_use: Set.of(slots.keys()), slots }
+}
 
 pub spec fn Satellite.slot(self, pass: PassId) -> Slot { @slots.get(pass) else Slot() }
 
@@ -23,6 +33,7 @@ pub fn Satellite.receive(edit self, message: Uplink) -> Downlink? {
   claim every pass: PassId { pass == message.pass or @slot(pass) == (old self).slot(pass) }
   claim if result is some(answer) { answer.pass == message.pass }
 
+  @in_use.add(message.pass)
   edit slot = @slots.get_or_insert(message.pass, Slot())
   Downlink { pass: message.pass, reply: try slot.obey(message.command) }
 }
@@ -44,16 +55,19 @@ pub fn Satellite.fly(edit self, pass: PassId, is_clear: fn(Cell) -> Bool) -> Pic
 
   claim every other: PassId { other == pass or @slot(other) == (old self).slot(other) }
 
+  @in_use.add(pass)
   edit slot = @slots.get_or_insert(pass, Slot())
   slot.fly(is_clear)
 }
 
 // Returns what to send in each minute of contact: every report that has no receipt yet.
-pub fn Satellite.reports(self) -> List<Downlink> {
+pub fn Satellite.reports(edit self) -> List<Downlink> {
+  claim identical(@slots, old @slots)
   claim every message: Downlink {
     result.has(message)
       == (message.reply is :report(picture) and @slot(message.pass).contents == :flown(picture))
   }
 
-  @slots.filter_map((pass, slot) => Downlink { pass, reply: try slot.report() })
+  @in_use.retain(pass => @slots[pass].contents is not :handed_over)
+  @in_use.filter_map(pass => Downlink { pass, reply: try @slots[pass].report() })
 }

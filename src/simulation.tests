@@ -126,7 +126,8 @@ test "nothing is delivered through solid cloud or a dead network" {
 
 test "in the end, a satellite has a receipt for each report but its latest" {
   (world, _) = audit(campaign(50, Faults {}, 1, 30))
-  for satellite in world.satellites {
+  var satellites = copy world.satellites
+  for edit satellite in satellites {
     for report in satellite.reports() {
       expect world.desk.timetable.passes[report.pass].at > world.now - fleet.contact_period
     }
