@@ -1,5 +1,7 @@
+import ./chance { Percent }
 import ./grid { Cell, Reach }
 import ./link { Faults }
+import ./messages { Downlink }
 import ./minutes { hour }
 import ./orders
 import ./simulation { Campaign }
@@ -213,4 +215,117 @@ fn daily_contact(faults: Faults, seed: Int) -> (Int, Bool) {
 test "a strip is taken to be on board if the others of its contact were acknowledged" {
   (on_time, was_on_time) = daily_contact(Faults { ..rough.faults, late: 0 }, 25)
   expect on_time >= 15 and was_on_time
+}
+
+// What has become of the unacknowledged strips that were cut together for one satellite.
+type Luck = none_on_board | some_on_board | all_on_board
+
+// Counts each such batch by its luck, and by whether another of its strips has been acknowledged.
+fn tally_batches(world: Simulation, edit counts: Map<(Luck, Bool), Int>) {
+  var on_board = Map<(Size, Minute), List<Bool>>(), acknowledged = Set<(Size, Minute)>()
+  for id, pass in world.desk.timetable.passes {
+    booking = world.desk.bookings[id]
+    batch = (pass.satellite, booking.assigned_at)
+    if booking.stage is :accepted(_) { acknowledged.add(batch) }
+    if booking.stage is not :requested(_) { continue }
+    contents = world.satellites[pass.satellite].slots.get(id)?.contents
+    on_board.get_or_insert(batch, []).push(contents is some(:loaded(_) | :flown(some(_))))
+  }
+
+  for batch, strips in on_board {
+    luck: Luck = if not strips.has(true) {
+      :none_on_board
+    } else if strips.has(false) {
+      :some_on_board
+    } else {
+      :all_on_board
+    }
+
+    counts.increment((luck, acknowledged.has(batch)))
+  }
+}
+
+test "strips that share their contacts share their luck, in rehearsals as in real runs" {
+  set_time_limit(120s)
+  (faults, contact_length) = each(
+    (Faults { outages: 50, late: 50, max_delay: 20 * hour }, 1),
+    (Faults { loss: 40, outages: 40 }, 2),
+    (rough.faults, 1),
+    (Faults { loss: 60, outages: 30, late: 40, echoes: 30, max_delay: 8 * hour }, 5),
+  )
+
+  climate = Climate { clouds: 50, faults }
+  fleet = Fleet { satellites: 2, contact_period: 6 * hour, contact_length }
+  field = orders.parse("order a 1 24 A\nmap\n" + "aa\n".repeat(120))
+  var real = Map<(Luck, Bool), Int>()
+  var made_up = Map<(Luck, Bool), Int>()
+  var rng = chance.source(9, [])
+  for seed in 0..500 {
+    var world = Simulation(field, Campaign { fleet, climate, patience: hour, end: 15 * hour, seed })
+    while not world.is_over() {
+      _ = world.step()
+      if world.now % (5 * hour) != 0 { continue }
+      tally_batches(world, edit real)
+      tally_batches(Simulation.around(world.desk, world.now, climate, edit rng), edit made_up)
+    }
+  }
+
+  for luck in Luck.all {
+    for is_partly_acknowledged in [false, true] {
+      expected = real.get((luck, is_partly_acknowledged)) else 0
+      drawn = made_up.get((luck, is_partly_acknowledged)) else 0
+      expect (drawn - expected).abs() <= expected / 5 + 2 * expected.isqrt()
+    }
+  }
+}
+
+// Returns the minutes of contact in which the satellite could have sent a reply that's heard now,
+// for all that the desk knows.
+fn could_have_sent(world: Simulation, message: Downlink, now: Minute) -> List<Minute> {
+  pass = world.desk.timetable.passes[message.pass]
+  booking = world.desk.bookings[message.pass]
+  link = world.links[pass.satellite]
+  (from, until) = match message.reply {
+    :report(_) => (pass.at, now + 1)
+    :accepted(revision) | :canceled(revision) =>
+      (if revision == booking.revision { booking.assigned_at } else { 0 }, min(pass.at, now))
+  }
+
+  longest = if link.faults.late + link.faults.echoes > 0 { link.faults.max_delay } else { 0 }
+  earliest = if message.reply is :report(_) { now - longest } else { now - longest - 1 }
+  List
+    .filled_by(now + 1, minute => minute)
+    .filter(minute => max(from, earliest) <= minute < until and link.contacts.is_open(minute))
+}
+
+type Delay = Int where 1 <= it <= 600
+
+test "no rehearsal has a contact fail, if a reply has come that no other could have carried" (
+  odds: (Percent, Percent, Percent, Percent),
+  max_delay: Delay,
+  contact_length: FewMinutes,
+  seed: Int,
+) {
+  faults = Faults { loss: odds.0, outages: odds.1, late: odds.2, echoes: odds.3, max_delay }
+  climate = Climate { clouds: 100, faults }
+  fleet = Fleet { satellites: 1, contact_period: 3 * hour, contact_length }
+  campaign = Campaign { fleet, climate, patience: hour, end: 20 * hour, seed }
+  var world = Simulation(orders.parse(farms), campaign), rng = chance.source(9, [])
+  var got_through = Set<Minute>()
+  while not world.is_over() {
+    now = world.now
+    events = world.step()
+    for event in events {
+      :desk_heard(message) = event else continue
+      minutes = could_have_sent(world, message, now)
+      if minutes[minutes.size - 1] - minutes[0] < contact_length { got_through.add(minutes[0]) }
+    }
+
+    // A rehearsal has no use for a contact from before the oldest strip that's still out.
+    if events.is_empty() { continue }
+    out = world.desk.bookings.filter(booking => booking.stage is not :free | :reported)
+    since = out.map(booking => booking.assigned_at).min() else continue
+    link = Simulation.around(world.desk, world.now, climate, edit rng).links[0]
+    for minute in got_through { expect minute < since or link.condition(minute) != :outage }
+  }
 }
