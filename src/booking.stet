@@ -69,6 +69,18 @@ pub fn Booking.unanswered_at(self, time: Minute) -> Command? {
   @unacknowledged()
 }
 
+// Returns a time before which the command that this acknowledges hadn't been sent.
+pub fn Booking.asked_since(self, acknowledgment: Reply) -> Minute {
+  if acknowledgment == :canceled(@revision) { return @canceled_at }
+  if acknowledgment == :accepted(@revision) { @assigned_at } else { 0 }
+}
+
+pub fn Booking.is_news(self, reply: Reply) -> Bool {
+  var after = self
+  after.hear(reply)
+  after != self
+}
+
 pub fn Booking.hear(edit self, reply: Reply) {
   // Only the acknowledgment of this very cancellation frees a pass, and it always does.
   claim if old @stage is not :free {

@@ -13,6 +13,11 @@ pub data Faults {
   max_delay: Minute = 1,
 } where max_delay >= 1
 
+// Returns the most that a reply can be held up, or a stray copy of it.
+pub fn Faults.longest_delay(self) -> Minute {
+  if @late > 0 or @echoes > 0 { @max_delay } else { 0 }
+}
+
 pub data Traffic { sent: Int = 0, lost: Int = 0, late: Int = 0, echoed: Int = 0 }
 
 pub fn Traffic.add(edit self, other: Traffic) {
@@ -106,7 +111,7 @@ pub fn Link.condition(self, now: Minute) -> Condition? {
   claim (result is not none) == @contacts.includes(now)
 
   if not @contacts.is_open(now) { return none }
-  var rng = chance.source(@seed, [(now - @contacts.first).floor_div(@contacts.period)])
+  var rng = chance.source(@seed, [@contacts.latest(now)])
   if happens(edit rng, @faults.outages) { return :outage }
   :working(if happens(edit rng, @faults.late) { rng.between(1, @faults.max_delay) } else { 0 })
 }

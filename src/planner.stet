@@ -4,6 +4,7 @@ import ./booking { Booking, Kind }
 import ./cutting { Worth, add_up, best_cut }
 import ./grid { Cell, Picture, Strip }
 import ./ledger { Ledger, credits }
+import ./logbook { Logbook }
 import ./messages { Downlink, PassId, Reply, Uplink }
 import ./minutes { Minute }
 import ./orders { Book, Order }
@@ -28,6 +29,7 @@ pub type Planner {
   pub readonly ledger: Ledger,
   pub readonly bookings: List<Booking>,
   pub readonly archive: Map<PassId, Filed> = Map(),  // in the order of their first reports
+  pub readonly logbooks: List<Logbook>,              // one for each satellite
   receipts_due: Set<PassId> = Set(),
   in_hand: Set<PassId> = Set(),  // given a strip and not yet reported, so it may hold cells
 }
@@ -52,7 +54,8 @@ pub fn Planner.new(take book: Book, take timetable: Timetable, patience: Minute)
   claim result.ledger.delivered.is_empty()
 
   bookings = List.filled(timetable.passes.size, Booking())
-  Planner { timetable, patience, ledger: Ledger(book), bookings }
+  logbooks = timetable.contacts.map(contacts => Logbook(contacts))
+  Planner { timetable, patience, ledger: Ledger(book), bookings, logbooks }
 }
 
 // Returns the strip that this pass may keep other passes away from. A request that's still
@@ -387,6 +390,8 @@ pub fn Planner.receive(edit self, message: Downlink, now: Minute) {
     }
   }
 
+  flight = @timetable.passes[message.pass]
+  @logbooks[flight.satellite].note(message.reply, flight, @bookings[message.pass], now)
   if message.reply is :report(report) {
     @receipts_due.add(message.pass)
     @in_hand.swap_remove(message.pass)

@@ -55,6 +55,28 @@ test "the rules hold in any weather, on any network" (
   _ = auditor.audit(book, settings)
 }
 
+test "a contact that the desk's logbook vouches for really got through" (
+  odds: (Percent, Percent, Percent, Percent),
+  max_delay: Delay,
+  contact_length: FewMinutes,
+  seed: Int,
+) {
+  faults = Faults { loss: odds.0, outages: odds.1, late: odds.2, echoes: odds.3, max_delay }
+  var world = Simulation(orders.parse(farms), Campaign {
+    ..campaign(70, faults, seed, 30),
+    fleet: Fleet { ..fleet, contact_period: each(contact_length, 2 * hour), contact_length },
+  })
+
+  while not world.is_over() { _ = world.step() }
+  for satellite, link in world.links {
+    for contact in -1..=link.contacts.latest(world.now) {
+      if world.desk.logbooks[satellite].got_through(contact, faults.longest_delay()) {
+        expect link.condition(link.contacts.opening(contact)) != :outage
+      }
+    }
+  }
+}
+
 test "the rules hold through every turn that a backup can take" {
   var book = orders.parse(farms), turns = Set<BackupTurn>()
   for index in 1..3 { book.orders[index].gets_backups = true }

@@ -28,6 +28,11 @@ pub fn Contacts.next(self, from: Minute) -> Minute {
   if since_opening < @length { from } else { from - since_opening + @period }
 }
 
+// Returns the number of the last contact to have opened by this time. The one at `first` is 0.
+pub fn Contacts.latest(self, time: Minute) -> Int { (time - @first).floor_div(@period) }
+
+pub fn Contacts.opening(self, contact: Int) -> Minute { @first + contact * @period }
+
 pub data Timetable {
   passes: List<Pass>,
   contacts: List<Contacts>,  // one for each satellite
