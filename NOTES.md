@@ -27,6 +27,7 @@
 11. `--deliveries` changes nothing else that's printed.
 12. Every row of the map is read where it was drawn, or the orders are refused.
 13. A pass that can report before the fleet stops is never kept from a cell by a booking that can't.
+14. A forecast uses only what the desk knows, and never alters the campaign.
 
 ## Other rules
 - A strip is a rectangle as wide as its satellite's swath. Of equally valuable strips, the shortest
@@ -63,8 +64,11 @@
 - An order is endangered if at least a quarter of the rehearsals miss it.
 - The fleet stops at `--hours`, even if an order is due later. A rehearsal stops then too, knows
   which bookings are backups, and plans by the same rules.
-- In a rehearsal, an unanswered message may have been lost, or have a reply on its way, as the odds
-  say. That's drawn for each pass by itself, though a real contact fails or is late for all at once.
+- In a rehearsal, each past contact has one fate for all of its satellite's passes: it failed, its
+  replies were held up, or it worked. That's drawn by the odds, given the silence, and a contact
+  that's under way keeps its fate. Each unanswered message is then lost or on its way, by the odds.
+- The desk knows that a contact got through if no other could have carried a reply that it has
+  heard, or the strip of a picture that's been reported. No rehearsal has such a contact fail.
 - A duplicate is a reported clear look at an ordered cell that an earlier reported pass saw clear.
 - A map shows `?` for a strip that was sent to a pass that has since flown, acknowledged or not,
   even where another pass has seen cloud. A strip that's being canceled isn't shown.

@@ -23,7 +23,7 @@ Every twelve hours it prints a coverage map and the state of each order. Here's 
       .##??++######?.......###++#####+++~......######.
 
          order                value  delivered    due  standing
-      a  Alder wheatlands         3      32/91  48h00  ENDANGERED (on time in 7/20)
+      a  Alder wheatlands         3      32/91  48h00  ENDANGERED (on time in 9/20)
       d  Delta rice               2      18/59  72h00  on track (on time in 17/20)
 
 `#` is delivered, `+` booked, `?` flown but unconfirmed, `~` cloudy when last seen, and a letter is
@@ -39,6 +39,20 @@ satellites about 40 seconds, so lower `--rehearsals` for a large map. Do that to
 cell is delivered, each further day costs about the same, whatever the map: a year of 100 satellites
 that are always in contact takes about 15 seconds. Only the traffic can still grow, if a
 `--max-delay` of months keeps reports waiting for their receipts.
+
+## How far to trust a forecast
+A rehearsal gives each past contact one fate for all of its satellite's passes, by the odds and by
+what went unanswered in it. If the desk knows that a contact got through, it didn't fail. Take an
+order that depends on one satellite's daily contact: over 2000 seeds, the runs that say 5/20 or less
+say 4% on average, and 5% of them are on time. These limits are left:
+- **Twenty rehearsals are a small sample.** An 85% chance reads 15/20 to 19/20 about nine times in
+  ten, and now and then 12/20. Raise `--rehearsals` for a closer figure.
+- **A reply doesn't say which contact carried it.** If several could have, it vouches for none of
+  them, so a rehearsal may have them all fail. An answer that comes during a contact makes it
+  likelier that the contact worked, but only by rough odds.
+- **Some clues aren't used:** just when a late reply came, how long an answered message went
+  unanswered, and the silence after a stray copy of a command. They matter most with a high
+  `--loss`, where a forecast can be too gloomy or too hopeful.
 
 ## Backups
 `--backups LETTERS` names the orders that get a second chance. A pass with nothing outstanding in
@@ -99,7 +113,8 @@ file that it can't read.
   `timetable`.
 - The world: `simulation` joins them by a `link` each, under a `sky`.
 - The output: `bulletin`, `forecast`, `effort`, `billing`, `summary` and `journal`. For a rehearsal,
-  `silence` makes up what has become of the messages that haven't been answered.
+  `fates` makes up how the past contacts went, with the help of the desk's `logbook`, and `silence`
+  what has become of the messages that haven't been answered.
 - Only for checking: `situation` states the planning rules for the claims, `handshake` is the worst
   network for one pass, and `auditor.tests` watches whole campaigns.
 
@@ -175,7 +190,13 @@ backups and without.
 
 Rehearsals are compared with real runs. Where nothing is left to chance, they deliver the same cells
 at the same times, with or without backups. On rough networks, they have about as many
-unacknowledged strips on board, and as many reports on their way.
+unacknowledged strips on board, singly and in batches, and as many reports on their way. After a
+silence, their contacts have each fate as often. On generated networks, a contact that the desk knows
+got through really did, and doesn't fail in a rehearsal. That forecasting doesn't alter the campaign
+(14) is tested too, and a forecast is given nothing but the desk and the odds.
+
+Generated maps are read just as they were drawn, or refused at their first bad row (12). A script
+compares the processor time of idle days, early and late in a year and on several maps.
 
 Example tests cover each option's setting and unit, the odds and delays of the faults, the orbits
 and the clouds, finishing the orders on a rough network, the forecast, reading orders, the wording

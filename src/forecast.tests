@@ -198,23 +198,16 @@ test "a silence that the odds can't explain is put down to a dead link" {
   expect make(desk, 2, calm, 3, 1) == Forecast { rehearsals: 3, on_time: [0] }
 }
 
-// Returns the forecast at 24h00 for a field whose strips all depend on one satellite's daily
-// contact, and whether it was then on time.
-fn daily_contact(faults: Faults, seed: Int) -> (Int, Bool) {
-  climate = Climate { clouds: 0, faults }
+// Four of the five strips are acknowledged. The fifth is on board 95 times in 100, and the next
+// day's contact works 90 times in 100.
+test "a strip is taken to be on board if the others of its contact were acknowledged" {
+  climate = Climate { clouds: 0, faults: Faults { ..rough.faults, late: 0 } }
   fleet = Fleet { satellites: 1, contact_period: 24 * hour, contact_length: 5 }
   field = orders.parse("order a 1 48 A\nmap\n" + "aa\n".repeat(70))
-  var world =
-    Simulation(field, Campaign { fleet, climate, patience: 4 * hour, end: 48 * hour, seed })
+  campaign = Campaign { fleet, climate, patience: 4 * hour, end: 48 * hour, seed: 25 }
+  var world = Simulation(field, campaign)
   while world.now < 24 * hour { _ = world.step() }
-  outlook = make(world.desk, world.now, climate, 20, seed)
-  while not world.is_over() { _ = world.step() }
-  (outlook.on_time[0], world.desk.ledger.is_complete())
-}
-
-test "a strip is taken to be on board if the others of its contact were acknowledged" {
-  (on_time, was_on_time) = daily_contact(Faults { ..rough.faults, late: 0 }, 25)
-  expect on_time >= 15 and was_on_time
+  expect 320 < make(world.desk, world.now, climate, 400, 25).on_time[0] < 365
 }
 
 // What has become of the unacknowledged strips that were cut together for one satellite.

@@ -98,12 +98,20 @@ pub type Link {
   pub readonly faults: Faults,
   seed: Int,
   rng: random.Rng,
+  fates: Frozen<Map<Int, Condition>>,  // of the contacts that aren't left to the seed, by number
   up: Channel<Uplink> = Channel {},
   down: Channel<Downlink> = Channel {},
 }
 
 pub fn Link.new(contacts: Contacts, faults: Faults, seed: Int) -> Link {
-  Link { contacts, faults, seed, rng: random.new(seed) }
+  Link { contacts, faults, seed, rng: random.new(seed), fates: Frozen.of(Map()) }
+}
+
+pub fn Link.set_fates(edit self, take fates: Map<Int, Condition>) { @fates = Frozen.of(fates) }
+
+// Returns an empty link with the fates that are set on this one, and its own luck in all else.
+pub fn Link.reseeded(self, seed: Int) -> Link {
+  Link { contacts: @contacts, faults: @faults, seed, rng: random.new(seed), fates: @fates }
 }
 
 // Returns none between contacts.
@@ -111,7 +119,9 @@ pub fn Link.condition(self, now: Minute) -> Condition? {
   claim (result is not none) == @contacts.includes(now)
 
   if not @contacts.is_open(now) { return none }
-  var rng = chance.source(@seed, [@contacts.latest(now)])
+  contact = @contacts.latest(now)
+  if @fates.get(contact) is some(fate) { return fate }
+  var rng = chance.source(@seed, [contact])
   if happens(edit rng, @faults.outages) { return :outage }
   :working(if happens(edit rng, @faults.late) { rng.between(1, @faults.max_delay) } else { 0 })
 }

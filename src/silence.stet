@@ -13,26 +13,27 @@ import ./slot { Slot }
 // A pass's slot on its satellite, and a link that holds its messages that are still on their way.
 pub data Guess { slot: Slot, link: Link }
 
-// A silence that this many replays can't explain is put down to a dead link.
+// A silence that this many replays can't explain is put down to the loss of every message.
 const max_replays = 1000
 
-// Replays the pass's messages over made-up links, until one of them leaves the desk as much in the
-// dark as it really is. So each explanation of the silence comes up as often as the odds say.
+// Replays the pass's messages until the desk is left as much in the dark as it really is. So each
+// explanation of the silence comes up as often as the odds say. The link's past contacts have their
+// fates already, and only the luck of each message is drawn again.
 pub fn explain(
   desk: Planner,
   pass: PassId,
   now: Minute,
   sky: Sky,
-  faults: Faults,
+  link: Link,
   edit rng: random.Rng,
 ) -> Guess {
-  contacts = desk.timetable.contacts[desk.timetable.passes[pass].satellite]
   for _ in 0..max_replays {
-    link = Link(contacts, faults, fresh_seed(edit rng))
-    if replay(desk, pass, now, sky, link) is some(guess) { return guess }
+    if replay(desk, pass, now, sky, link.reseeded(fresh_seed(edit rng))) is some(guess) {
+      return guess
+    }
   }
 
-  replay(desk, pass, now, sky, Link(contacts, Faults { outages: 100 }, 0))
+  replay(desk, pass, now, sky, Link(link.contacts, Faults { loss: 100 }, 0))
     else panic("a dead link carries no reply")
 }
 

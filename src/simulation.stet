@@ -2,6 +2,7 @@
 import random
 import ./booking { Kind }
 import ./chance { Percent, fresh_seed }
+import ./fates
 import ./grid { Cell, Picture }
 import ./link { Faults, Link }
 import ./messages { Downlink, PassId, Uplink }
@@ -43,8 +44,8 @@ pub fn Simulation.new(take book: Book, campaign: Campaign) -> Simulation {
   Simulation.around(Planner(book, schedule, patience), 0, climate, edit rng)
 }
 
-// Makes up a world that fits what the desk knows at this time, and so what has become of each strip
-// that's still to be reported.
+// Makes up a world that fits what the desk knows at this time, and so how the past contacts went,
+// and what has become of each strip that's still to be reported.
 pub fn Simulation.around(
   take desk: Planner,
   now: Minute,
@@ -54,15 +55,27 @@ pub fn Simulation.around(
   sky = Sky { cover: climate.clouds, seed: fresh_seed(edit rng) }
   var links =
     desk.timetable.contacts.map(contacts => Link(contacts, climate.faults, fresh_seed(edit rng)))
-  var slots = List.filled(links.size, Map<PassId, Slot>())
+  var silent = List.filled(links.size, List<PassId>())
   for id, pass in desk.timetable.passes {
-    if desk.bookings[id].stage is :free | :reported { continue }
-    guess = silence.explain(desk, id, now, sky, climate.faults, edit rng)
-    slots[pass.satellite][id] = guess.slot
-    links[pass.satellite].take_over(guess.link)
+    stage = desk.bookings[id].stage
+    if stage is :reported or stage is :free and pass.at >= now { continue }
+    silent[pass.satellite].push(id)
   }
 
-  satellites = slots.map(own => Satellite(own))
+  var satellites = List<Satellite>()
+  for satellite, edit link in links {
+    link.set_fates(fates.draw(desk, satellite, silent[satellite], now, climate.faults, edit rng))
+    var slots = Map<PassId, Slot>()
+    for id in silent[satellite] {
+      if desk.bookings[id].stage is :free { continue }
+      guess = silence.explain(desk, id, now, sky, link, edit rng)
+      slots[id] = guess.slot
+      link.take_over(guess.link)
+    }
+
+    satellites.push(Satellite(slots))
+  }
+
   next_pass = desk.timetable.first_pass_from(now)
   Simulation { now, desk, satellites, links, sky, next_pass }
 }

@@ -1,0 +1,130 @@
+// Makes up how a satellite's past contacts went. Each has one fate for all of the satellite's
+// passes, which is drawn by the odds, given what went unanswered in it and what the desk's logbook
+// says.
+import random
+import ./chance { Percent }
+import ./link { Condition, Faults }
+import ./messages { PassId }
+import ./minutes { Minute }
+import ./planner { Planner }
+
+// The messages of one minute of contact that the desk has heard nothing of, `age` minutes later.
+data Unheard { age: Minute, commands: Int, reports: Int }
+
+// Fates that fit the silence equally well. `held_up` has a range of delays.
+type Fate = failed | worked | held_up(shortest: Minute, longest: Minute)
+
+fn fraction(percent: Percent) -> F64 { F64(percent) / 100.0 }
+
+// Chances are multiplied as logarithms, since a long silence can be too unlikely for a float.
+fn log_power(chance: F64, times: Int) -> F64 {
+  if times == 0 { 0.0 } else { F64(times) * chance.ln() }
+}
+
+// Returns the log of the chance that nothing is heard, from a contact whose replies take this long.
+fn log_silence(unheard: [Unheard], delay: Minute, faults: Faults) -> F64 {
+  loss = fraction(faults.loss)
+  var total = 0.0
+  for minute in unheard {
+    echo = fraction(faults.echoes) * F64(min(minute.age, faults.max_delay)) / F64(faults.max_delay)
+    no_reply = (if delay <= minute.age { loss } else { 1.0 }) * (1.0 - echo)
+    total += log_power(no_reply, minute.reports)
+
+    // A command is answered only if it arrives, and not until the next minute.
+    if minute.age > 0 {
+      total += log_power(loss + (1.0 - loss) * no_reply, minute.commands)
+    }
+  }
+
+  total
+}
+
+// Returns each way that a contact could have gone, with the log of its odds.
+fn weigh(
+  unheard: [Unheard],
+  got_through: Bool,
+  prompt_answers: Int,
+  faults: Faults,
+) -> List<(Fate, F64)> {
+  outages = fraction(faults.outages)
+  late = fraction(faults.late)
+  var odds = List<(Fate, F64)>()
+  odds.push((:worked, ((1.0 - outages) * (1.0 - late)).ln() + log_silence(unheard, 0, faults)))
+
+  // Unless the contact worked, each prompt answer was a delayed one that happened to come during
+  // it. This is only roughly how often that happens.
+  luck = log_power(F64(min(unheard.size, faults.max_delay)) / F64(faults.max_delay), prompt_answers)
+  if not got_through { odds.push((:failed, outages.ln() + luck)) }
+
+  // Delays differ only in which minutes' replies they would have let through by now.
+  var shortest = 1
+  for age in unheard.map(minute => minute.age).reversed() + [faults.max_delay] {
+    longest = min(age, faults.max_delay)
+    if longest < shortest { continue }
+    share = F64(longest - shortest + 1) / F64(faults.max_delay)
+    prior = ((1.0 - outages) * late * share).ln()
+    odds.push((:held_up(shortest, longest), prior + luck + log_silence(unheard, longest, faults)))
+    shortest = longest + 1
+  }
+
+  odds
+}
+
+// If the odds allow no fate at all, the silence is left for each pass to explain.
+fn choose(odds: [(Fate, F64)], edit rng: random.Rng) -> Condition {
+  greatest = odds.max_by(option => option.1)?.1 else panic("a contact may always have worked")
+  chosen = rng.weighted(odds.map(option => (option.1 - greatest).exp())) else return :working(0)
+  match odds[chosen].0 {
+    :failed => :outage
+    :worked => :working(0)
+    :held_up(shortest, longest) => :working(rng.between(shortest, longest))
+  }
+}
+
+// Even a pass with no strip sends its report in each minute of contact, until that's heard.
+fn unheard_at(desk: Planner, passes: [PassId], minute: Minute, now: Minute) -> Unheard {
+  var commands = 0, reports = 0
+  for pass in passes {
+    booking = desk.bookings[pass]
+    if desk.timetable.passes[pass].at <= minute {
+      reports += 1
+    } else if booking.assigned_at <= minute and booking.unanswered_at(minute) is not none {
+      commands += 1
+    }
+  }
+
+  Unheard { age: now - 1 - minute, commands, reports }
+}
+
+// Returns the fates by the contacts' numbers, back to the oldest strip that's still out. A contact
+// that's under way has one too. `silent` lists the satellite's passes that are booked or flown, and
+// haven't reported.
+pub fn draw(
+  desk: Planner,
+  satellite: Size,
+  silent: [PassId],
+  now: Minute,
+  faults: Faults,
+  edit rng: random.Rng,
+) -> Map<Int, Condition> {
+  contacts = desk.timetable.contacts[satellite]
+  logbook = desk.logbooks[satellite]
+  booked = silent.filter(pass => desk.bookings[pass].stage is not :free)
+  since = booked.map(pass => desk.bookings[pass].assigned_at).min() else now
+
+  var fates = Map<Int, Condition>()
+  for contact in contacts.latest(since)..=contacts.latest(now) {
+    opening = contacts.opening(contact)
+    var unheard = List<Unheard>()
+    for minute in max(opening, 0)..min(opening + contacts.length, now) {
+      unheard.push(unheard_at(desk, silent, minute, now))
+    }
+
+    if unheard.is_empty() { continue }
+    got_through = logbook.got_through(contact, faults.longest_delay())
+    odds = weigh(unheard, got_through, logbook.prompt_answers(contact), faults)
+    fates[contact] = choose(odds, edit rng)
+  }
+
+  fates
+}
