@@ -1,12 +1,7 @@
 # Notes
 
 ## Open questions about the spec
-- **Should a cell that's clear in two pictures be billed twice?** The ticket for `--deliveries` has
-  `cells` count every cell that a picture shows clear. That would bill 437 cells for the 290 of the
-  default run, but SPEC.md and rule 2 say that a cell counts once. The ticket doesn't name that
-  rule, and none of its cases has a duplicate, so the rule stands: a cell is billed only with the
-  first clear picture of it that the desk hears of. A later picture still gets its line, which has
-  0 cells if it adds nothing.
+None.
 
 ## Rules that must always hold
 1. No cell is called delivered until the desk has a report of a clear picture of it.
