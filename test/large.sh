@@ -46,5 +46,8 @@ year='--hours 8760 --every 8760 --rehearsals 1'
 timeout 20 "$PROGRAM" cell $year --satellites 20 --contact-every 1 --contact-minutes 60 > out
 grep -qxF '  replies   1347938  598909  660992   46750' out
 
+"$PROGRAM" cell $year --satellites 20 --contact-every 1 --contact-minutes 60 --hours 500 > out
+grep -qxF '  replies   73588  33049  35518    2527' out
+
 timeout 30 "$PROGRAM" $year --satellites 100 --contact-every 2 --contact-minutes 10 > out
 grep -qxF '  replies   2118694  833217  853161   80060' out
