@@ -35,9 +35,10 @@ same run.
 
 Rehearsals take most of the time. The valley takes under a second, and 200 by 200 cells with 20
 satellites about 40 seconds, so lower `--rehearsals` for a large map. Do that too, or raise
-`--every`, if orders stay open for weeks: a month on a dead network takes a minute or two. Once every
-cell is delivered, each further day costs about the same, whatever the map: a year of 100 satellites
-that are always in contact takes about 15 seconds. Only the traffic can still grow, if a
+`--every`, if orders stay open for weeks: a month on a dead network takes a minute or two.
+
+Once every cell is delivered, each further day costs about the same, whatever the map. A year of 100
+satellites that are always in contact takes about 15 seconds. Only the traffic can still grow, if a
 `--max-delay` of months keeps reports waiting for their receipts.
 
 ## How far to trust a forecast
@@ -132,7 +133,8 @@ The desk's plans:
   pass. That the orders get finished depends on the weather and the network, and is only tested.
 - **No waiting for a late picture (7, 13).** If a pass can report in time for an order, a booking
   that can't doesn't lower what that order's cells are worth to it. The same goes for reporting
-  before the fleet stops, even if the order is overdue. The pass may still be sent to a dearer strip.
+  before the fleet stops, even if the order is overdue. The pass may still be sent to a dearer
+  strip.
 - **Backups (8, 9).** Only a spare pass is given a backup. It gets a strip with the greatest backup
   value in its reach, and stays idle only if no strip has any. So each new backup has an undelivered
   cell of a named order that it's in time for. No backup lowers a cell's outstanding value. A backup
@@ -191,9 +193,9 @@ backups and without.
 Rehearsals are compared with real runs. Where nothing is left to chance, they deliver the same cells
 at the same times, with or without backups. On rough networks, they have about as many
 unacknowledged strips on board, singly and in batches, and as many reports on their way. After a
-silence, their contacts have each fate as often. On generated networks, a contact that the desk knows
-got through really did, and doesn't fail in a rehearsal. That forecasting doesn't alter the campaign
-(14) is tested too, and a forecast is given nothing but the desk and the odds.
+silence, their contacts have each fate as often. On generated networks, a contact that the desk
+knows got through really did, and doesn't fail in a rehearsal. That forecasting doesn't alter the
+campaign (14) is tested too, and a forecast is given nothing but the desk and the odds.
 
 Generated maps are read just as they were drawn, or refused at their first bad row (12). A script
 compares the processor time of idle days, early and late in a year and on several maps.

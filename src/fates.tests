@@ -52,7 +52,7 @@ test "after total silence, each contact has had each fate as often as in real ru
   }
 }
 
-test "a contact whose answers came at once is seldom taken to be held up, and never to have failed" {
+test "a contact whose answer came at once didn't fail, and was seldom held up" {
   var desk = new_desk(), rng = random.new(1)
   _ = desk.contact(0, 0)
   desk.receive(Downlink { pass: 1, reply: :accepted(1) }, 1)

@@ -1,6 +1,6 @@
 #!/bin/sh
-# An order depends on one satellite's daily contact. The runs that give it little chance at 24h00 have
-# to be on time within 10 points of their average forecast.
+# An order depends on one satellite's daily contact. The runs that give it little chance at 24h00
+# have to be on time within 10 points of their average forecast.
 set -eu
 
 awk 'BEGIN { print "order a 1 48 A\nmap"; for (row = 0; row < 70; row++) print "aa" }' > field
@@ -11,7 +11,11 @@ done > out
 awk '
   /^== [0-9]+h00:/ { time = $2 }
   /^  a  A / && time == "24h00:" { forecast = $NF + 0; is_gloomy = /on time in/ && forecast <= 5 }
-  /^  a  A / && time == "48h00:" && is_gloomy { runs++; said += 5 * forecast; was += 100 * /done at/ }
+  /^  a  A / && time == "48h00:" && is_gloomy {
+    runs++
+    said += 5 * forecast
+    was += 100 * /done at/
+  }
   END {
     printf "%d runs said %.1f%%, and %.1f%% were on time\n", runs, said / runs, was / runs
     exit !(runs >= 100 && was - said <= 10 * runs && said - was <= 10 * runs)
