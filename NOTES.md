@@ -5,24 +5,20 @@ None.
 
 ## Rules that must always hold
 1. No cell is called delivered until the desk has a report of a clear picture of it.
-2. No cell counts twice, however often it's pictured or reported, and none is ever taken back.
+2. Each delivered cell counts once, however often it's pictured or reported, and is never taken
+   back. It's on the bill just once too, under its own order.
 3. A pass is given the strip within its reach that has the greatest outstanding value at the time.
 4. A pass whose cancellation hasn't been acknowledged gets no other work. So a satellite never
    pictures a strip that the desk has written off, and a pass never takes more than one strip.
 5. A satellite's commands change only while it's in contact.
 6. No cell is forgotten: one that was cloudy, or whose picture stays unconfirmed, is offered to
    later passes.
-7. A pass that can report in time for an order is never kept from that order's cell by a booking
-   that can't.
-8. Backups use only spare passes. A pass is never given one while a strip in its reach has
-   outstanding value, and no backup lowers any cell's outstanding value.
-9. A spare pass is given the strip within its reach that has the greatest backup value.
-10. No delivered cell is left off the bill, or billed to another order. By rule 2, none is billed
-    twice.
-11. `--deliveries` changes nothing else that's printed.
-12. Every row of the map is read where it was drawn, or the orders are refused.
-13. A pass that can report before the fleet stops is never kept from a cell by a booking that can't.
-14. A forecast uses only what the desk knows, and never alters the campaign.
+7. A pass that can report in time for a cell's order is never kept from that cell by a booking that
+   can't. The same goes for reporting before the fleet stops.
+8. Only a spare pass is given a backup, which is the strip within its reach that has the greatest
+   backup value. No backup lowers any cell's outstanding value.
+9. Every row of the map is read where it was drawn, or the orders are refused.
+10. A forecast uses only what the desk knows, and never alters the campaign.
 
 ## Other rules
 - A strip is a rectangle as wide as its satellite's swath. Of equally valuable strips, the shortest

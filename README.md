@@ -131,11 +131,11 @@ The desk's plans:
 - **No cell is forgotten (6).** The desk calls a pass spare only if each ordered cell in its reach
   is delivered or has an ordinary booking. A booking no longer counts `--patience` hours after its
   pass. That the orders get finished depends on the weather and the network, and is only tested.
-- **No waiting for a late picture (7, 13).** If a pass can report in time for an order, a booking
+- **No waiting for a late picture (7).** If a pass can report in time for an order, a booking
   that can't doesn't lower what that order's cells are worth to it. The same goes for reporting
   before the fleet stops, even if the order is overdue. The pass may still be sent to a dearer
   strip.
-- **Backups (8, 9).** Only a spare pass is given a backup. It gets a strip with the greatest backup
+- **Backups (8).** Only a spare pass is given a backup. It gets a strip with the greatest backup
   value in its reach, and stays idle only if no strip has any. So each new backup has an undelivered
   cell of a named order that it's in time for. No backup lowers a cell's outstanding value. A backup
   becomes ordinary just when NOTES.md says, and an ordinary booking never becomes a backup.
@@ -165,7 +165,7 @@ The desk's records:
   time changed. An order isn't recorded as finished until each of its cells is delivered.
 - **Filing.** That first report's picture is filed with when it came, whether it was a backup or
   being canceled, and how many cells it delivered.
-- **Billing (2, 10).** In the list that the bill is printed from, each order has each of its
+- **Billing (2).** In the list that the bill is printed from, each order has each of its
   delivered cells just once, and no other cell. A cell is listed with a reported picture that shows
   it clear, and the time of that picture's first report. That it's the first such picture, the order
   of the lines, and the lines with no cells are only tested.
@@ -195,15 +195,15 @@ at the same times, with or without backups. On rough networks, they have about a
 unacknowledged strips on board, singly and in batches, and as many reports on their way. After a
 silence, their contacts have each fate as often. On generated networks, a contact that the desk
 knows got through really did, and doesn't fail in a rehearsal. That forecasting doesn't alter the
-campaign (14) is tested too, and a forecast is given nothing but the desk and the odds.
+campaign (10) is tested too, and a forecast is given nothing but the desk and the odds.
 
-Generated maps are read just as they were drawn, or refused at their first bad row (12). A script
+Generated maps are read just as they were drawn, or refused at their first bad row (9). A script
 compares the processor time of idle days, early and late in a year and on several maps.
 
 Example tests cover each option's setting and unit, the odds and delays of the faults, the orbits
 and the clouds, finishing the orders on a rough network, the forecast, reading orders, the wording
 of the bulletins, the log and the closing account, and that `--deliveries` changes nothing else
-that's printed (11).
+that's printed.
 
 ## What's checked at run time
 A timetable's passes have to be in order of time, which the proof of planning relies on. That,
