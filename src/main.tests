@@ -5,6 +5,13 @@ const plot = "order p 1 24 Plot\nmap\n.pp\n.p.\n"
 const broken = "order p 1 24 Plot\nmap\npq\n"
 const calm = "--clouds 0 --loss 0 --outages 0 --late 0 --echoes 0"
 
+// The tests in end_to_end/ run the tool by this too.
+pub fn run_tool(arguments: Str, files: [(Str, [u8])] = []) -> CommandResult {
+  var result = CommandResult {}
+  scenarios.run(main, autostart: false, files: files, () => { result = run_command(arguments) })
+  result
+}
+
 fn with_tool(scene: fn()) {
   scenarios.run(main, autostart: false, files: [("plot", plot), ("broken", broken)], scene)
 }
@@ -190,13 +197,6 @@ test "an order that's sure to be on time isn't called endangered" with scenarios
   })
 }
 
-const rare_contact = "--satellites 3 --contact-every 12 --every 48 --rehearsals 1"
-const plot_rows = "..........aa............\n..........aa............\n"
-const field_rows = "..........bb............\n..........bb............\n"
-const plot_and_field = "order a 1 24 Plot\norder b 3 36 Field\nmap\n{plot_rows}{field_rows}"
-
-fn plot_due(hours: Int) -> Text { "order a 1 {hours} Plot\nmap\n{plot_rows}" }
-
 // Runs the tool, and returns the orders' standings and the totals of the closing account.
 fn outline(book: Str, options: Str) -> Text {
   write_file("orders", book)
@@ -205,101 +205,6 @@ fn outline(book: Str, options: Str) -> Text {
   marks = ["Plot", "Field", "Duplicated effort", "was wanted", "commands", "replies"]
   lines = result.stdout.lines().filter(line => marks.any(mark => line.contains(mark)))
   lines.map(line => line.words().list().join(" ")).join("\n")
-}
-
-test "a pass doesn't idle over a plot whose booking would report too late" with scenarios {
-  with_tool(() => {
-    expect outline(plot_due(24), "--seed 9 --hours 36 {rare_contact} {calm}") == """
-      a Plot 1 0/4 24h00 on track (on time in 1/1)
-      a Plot 1 4/4 24h00 done at 15h12
-      == Duplicated effort: 4 of 8 clear looks at ordered cells ==
-      2 took a picture that was wanted
-      commands 35 0 0 0
-      replies 35 0 0 0
-      """
-  })
-}
-
-test "a patient desk cancels the late booking, since the timely one still holds" with scenarios {
-  with_tool(() => {
-    expect outline(plot_due(24), "--seed 9 --hours 36 {rare_contact} {calm} --patience 12") == """
-      a Plot 1 0/4 24h00 on track (on time in 1/1)
-      a Plot 1 4/4 24h00 done at 15h12
-      == Duplicated effort: 0 of 4 clear looks at ordered cells ==
-      1 took a picture that was wanted
-      commands 36 0 0 0
-      replies 36 0 0 0
-      """
-  })
-}
-
-test "a pass that reports in the very minute that's due takes over a late booking" with scenarios {
-  with_tool(() => {
-    expect outline(plot_due(15), "--seed 394 --hours 36 {rare_contact} {calm}") == """
-      a Plot 1 0/4 15h00 on track (on time in 1/1)
-      a Plot 1 4/4 15h00 done at 15h00
-      == Duplicated effort: 4 of 8 clear looks at ordered cells ==
-      3 took a picture that was wanted
-      commands 39 0 0 0
-      replies 39 0 0 0
-      """
-  })
-}
-
-test "a booking that reports in the very minute that's due keeps its cells" with scenarios {
-  with_tool(() => {
-    expect outline(plot_due(24), "--seed 2582 --hours 36 {rare_contact} {calm}") == """
-      a Plot 1 0/4 24h00 on track (on time in 1/1)
-      a Plot 1 4/4 24h00 done at 24h00
-      == Duplicated effort: 2 of 6 clear looks at ordered cells ==
-      3 took a picture that was wanted
-      commands 37 0 0 0
-      replies 37 0 0 0
-      """
-  })
-}
-
-test "a booking that would report just as the campaign ends is too late" with scenarios {
-  with_tool(() => {
-    expect outline(plot_due(72), "--seed 2582 --hours 24 {rare_contact} {calm}") == """
-      a Plot 1 0/4 72h00 on track (done by 24h00 in 1/1)
-      a Plot 1 4/4 72h00 done at 12h29
-      == Duplicated effort: 0 of 4 clear looks at ordered cells ==
-      2 took a picture that was wanted
-      commands 21 0 0 0
-      replies 21 0 0 0
-      """
-  })
-}
-
-test "a strip gives up one order's cells, and keeps another's" with scenarios {
-  with_tool(() => {
-    expect outline(plot_and_field, "--seed 9 --hours 36 {rare_contact} {calm}") == """
-      a Plot 1 0/4 24h00 on track (on time in 1/1)
-      b Field 3 0/4 36h00 on track (on time in 1/1)
-      a Plot 1 4/4 24h00 done at 15h12
-      b Field 3 4/4 36h00 done at 25h02
-      == Duplicated effort: 4 of 12 clear looks at ordered cells ==
-      2 took a picture that was wanted
-      commands 35 0 0 0
-      replies 35 0 0 0
-      """
-  })
-}
-
-test "a late booking gives way under cloud and faults too" with scenarios {
-  with_tool(() => {
-    expect outline(plot_and_field, "--seed 82 --hours 36 {rare_contact}") == """
-      a Plot 1 0/4 24h00 ENDANGERED (on time in 0/1)
-      b Field 3 0/4 36h00 on track (on time in 1/1)
-      a Plot 1 4/4 24h00 done at 18h03
-      b Field 3 4/4 36h00 done at 28h50
-      == Duplicated effort: 9 of 17 clear looks at ordered cells ==
-      4 took a picture that was wanted
-      commands 69 22 0 3
-      replies 216 93 83 11
-      """
-  })
 }
 
 test "an order that's due after the campaign is forecast to be done by its end" with scenarios {
@@ -932,54 +837,6 @@ test "the bill includes a picture taken in spite of a cancellation" with scenari
             15h33  13h16    10      c      1      2
             17h25  16h44    13      c      1      2
             19h33  15h54    12      a      1      3
-      """
-  })
-}
-
-test "an overdue order doesn't wait for a picture that can't be reported" with scenarios {
-  with_tool(() => {
-    book = "order a 1 0 A\nmap\na{".".repeat(39)}\n"
-    expect bill_for(book, "--hours 8 --seed 5 {calm}") == """
-      == Deliveries: 1 cells, worth 1 ==
-        confirmed  flown  pass  order  cells  worth
-             6h36   5h02     9      a      1      1  late
-      """
-    expect bill_for(plot_due(6), "--seed 833 --hours 24 {rare_contact} {calm}") == """
-      == Deliveries: 4 cells, worth 4 ==
-        confirmed  flown  pass  order  cells  worth
-            14h23  12h19    14      a      4      4  late
-      """
-  })
-}
-
-test "a booking that can't be reported gives way under cloud and faults too" with scenarios {
-  book = "order a 2 4 Apples\norder b 1 14 Barley\nmap\n" + "..aaaa......bbbb..\n".repeat(2)
-  options = "--hours 24 --satellites 4 --contact-every 9 --clouds 30"
-  with_tool(() => {
-    expect bill_for(book, "--seed 50 {options}") == """
-      == Deliveries: 16 cells, worth 24 ==
-        confirmed  flown  pass  order  cells  worth
-            15h46   3h12     5      b      4      4  late
-            19h18   1h57     2      b      4      4  late
-            19h18   7h11    11      a      3      6  late
-            19h18   9h48    16      a      1      2  late
-            19h18  15h02    25      b      0      0  late
-            21h38  15h05    26      a      4      8  late
-      """
-    expect outline(book, "--seed 50 {options} --rehearsals 1") == """
-      == Duplicated effort: 2 of 18 clear looks at ordered cells ==
-      6 took a picture that was wanted
-      commands 93 33 0 5
-      replies 191 93 69 7
-      """
-    expect bill_for(book, "--seed 548 {options}") == """
-      == Deliveries: 11 cells, worth 18 ==
-        confirmed  flown  pass  order  cells  worth
-            12h14   3h40     5      a      3      6  late
-            12h14   7h40    12      b      4      4
-            12h15   5h40     9      a      4      8  late
-            15h13   7h24    11      a      0      0  late
-            17h54  11h19    17      b      0      0  late
       """
   })
 }
