@@ -228,464 +228,6 @@ test "an order that's due after the campaign is forecast to be done by its end" 
 
 const small_plot = "order a 1 12 Plot\nmap\n....aa....\n....aa....\n"
 
-const apples_and_barley =
-  "order a 1 24 Apples\norder b 3 24 Barley\nmap\n..aa......bb..\n..aa......bb..\n"
-
-test "backups are refused unless each letter is an order's" with scenarios {
-  with_tool(() => {
-    write_file("orders", apples_and_barley)
-    for (letters, problem) in [
-      ("", "needs at least one order's letter"),
-      ("ac", "no order has the letter c"),
-      ("A", "no order has the letter A"),
-      ("a.", "no order has the letter ."),
-      ("\u{161}", "no order has the letter \"\u{161}\""),  // its low byte is an a
-    ] {
-      expect run_command("orders --backups={letters}")
-        == CommandResult { exit_code: 2, stderr: "cloudy: --backups: {problem} (see --help)\n" }
-    }
-  })
-}
-
-test "the help shows the option for backups" with scenarios {
-  with_tool(() => {
-    expect run_command("--help").stdout.contains("--backups LETTERS")
-  })
-}
-
-test "a backup saves a plot whose booking meets cloud" with scenarios {
-  with_tool(() => {
-    write_file("orders", small_plot)
-    command = "orders --seed 14 --hours 16 --satellites 3 {calm} --clouds 50 --rehearsals 1"
-    expect run_command(command).stdout.contains("done late, at 15h57")
-    expect run_command("{command} --backups a").stdout.contains("done at 11h57")
-  })
-}
-
-// Runs the tool on these orders, and returns what it prints between the legend and the last blank
-// line.
-fn with_backups(book: Str, options: Str) -> Text {
-  write_file("orders", book)
-  result = run_command("orders {options} --outages 0 --echoes 0")
-  expect result.exit_code == 0 and result.stderr == ""
-  legend = "a-z waiting   ~ was cloudy   + booked   ? flown but unconfirmed   # delivered"
-    + "   . not ordered   & backup\n\n"
-  expect result.stdout.starts_with(legend) and result.stdout.ends_with("\n\n")
-  result.stdout.trim_prefix(legend).trim_suffix("\n\n")
-}
-
-const wide_fields =
-  "order a 2 24 Apples\norder b 1 24 Barley\nmap\n" + "..aaaa....bbbb..\n".repeat(3)
-
-test "a backup shows on the map, and delivers a plot whose booking meets cloud" with scenarios {
-  options = "--backups a --seed 14 --hours 16 --satellites 3 --clouds 50"
-    + " --loss 0 --late 0 --every 4 --rehearsals 4"
-  with_tool(() => {
-    expect with_backups(small_plot, options) == """
-      == 0h00: 0 of 4 cells delivered ==
-        ....aa....
-        ....aa....
-
-           order  value  delivered    due  standing
-        a  Plot       1        0/4  12h00  ENDANGERED (on time in 3/4)
-
-      == 4h00: 0 of 4 cells delivered ==
-        ....&&....
-        ....&&....
-
-           order  value  delivered    due  standing
-        a  Plot       1        0/4  12h00  ENDANGERED (on time in 3/4)
-
-      == 8h00: 0 of 4 cells delivered ==
-        ....&&....
-        ....&&....
-
-           order  value  delivered    due  standing
-        a  Plot       1        0/4  12h00  ENDANGERED (on time in 3/4)
-
-      == 16h00: 4 of 4 cells delivered ==
-        ....##....
-        ....##....
-
-           order  value  delivered    due  standing
-        a  Plot       1        4/4  12h00  done at 11h57
-
-      == Duplicated effort: 0 of 4 clear looks at ordered cells ==
-        ....--....
-        ....--....
-        Clear looks at each cell: - is one, and * is ten or more.
-
-         4  first clear look
-        16  under cloud
-         0  duplicate: known to be delivered, but inside the best strip
-         0  duplicate: already pictured, but the report hadn't come
-         0  duplicate: overlapped a strip that was still to be flown
-
-      == Passes: 23 ==
-         5  took a picture that was wanted
-         0  took one in spite of a cancellation
-        17  took none
-         1  haven't reported
-        Passes given new work after an acknowledged cancellation: 0
-
-      == Backups ==
-        2  pictures
-        4  cells delivered
-        0  duplicates
-
-      == Network ==
-                  sent  lost  late  echoed
-        commands    27     0     0       0
-        replies     27     0     0       0
-      """
-  })
-}
-
-test "only the named order gets backups" with scenarios {
-  options = "--backups b --seed 4 --hours 24 --satellites 3 --clouds 50"
-    + " --loss 0 --late 0 --every 48 --rehearsals 1"
-  with_tool(() => {
-    expect with_backups(apples_and_barley, options) == """
-      == 0h00: 0 of 8 cells delivered ==
-        ..aa......bb..
-        ..aa......bb..
-
-           order   value  delivered    due  standing
-        a  Apples      1        0/4  24h00  on track (on time in 1/1)
-        b  Barley      3        0/4  24h00  on track (on time in 1/1)
-
-      == 24h00: 5 of 8 cells delivered ==
-        ..~#......##..
-        ..~~......##..
-
-           order   value  delivered    due  standing
-        a  Apples      1        1/4  24h00  UNFINISHED
-        b  Barley      3        4/4  24h00  done at 15h35
-
-      == Duplicated effort: 1 of 6 clear looks at ordered cells ==
-        ..0-......--..
-        ..00......-2..
-        Clear looks at each cell: - is one, and * is ten or more.
-
-         5  first clear look
-        26  under cloud
-         0  duplicate: known to be delivered, but inside the best strip
-         1  duplicate: already pictured, but the report hadn't come
-         0  duplicate: overlapped a strip that was still to be flown
-
-      == Passes: 31 ==
-         9  took a picture that was wanted
-         0  took one in spite of a cancellation
-        20  took none
-         2  haven't reported
-        Passes given new work after an acknowledged cancellation: 1
-
-      == Backups ==
-        3  pictures
-        1  cells delivered
-        1  duplicates
-
-      == Network ==
-                  sent  lost  late  echoed
-        commands    42     0     0       0
-        replies     42     0     0       0
-      """
-  })
-}
-
-test "backups go only to passes that are in time" with scenarios {
-  book = "order a 2 10 Apples\norder b 1 24 Barley\nmap\n" + "....aabb....\n".repeat(3)
-  options = "--backups ba --seed 3 --hours 24 --satellites 3 --clouds 60"
-    + " --contact-every 6 --loss 0 --late 0 --every 48 --rehearsals 1"
-  with_tool(() => {
-    expect with_backups(book, options) == """
-      == 0h00: 0 of 12 cells delivered ==
-        ....aabb....
-        ....aabb....
-        ....aabb....
-
-           order   value  delivered    due  standing
-        a  Apples      2        0/6  10h00  on track (on time in 1/1)
-        b  Barley      1        0/6  24h00  on track (on time in 1/1)
-
-      == 24h00: 7 of 12 cells delivered ==
-        ....?###....
-        ....??##....
-        ....??##....
-
-           order   value  delivered    due  standing
-        a  Apples      2        1/6  10h00  OVERDUE
-        b  Barley      1        6/6  24h00  done at 6h04
-
-      == Duplicated effort: 0 of 7 clear looks at ordered cells ==
-        ....0---....
-        ....00--....
-        ....00--....
-        Clear looks at each cell: - is one, and * is ten or more.
-
-         7  first clear look
-        33  under cloud
-         0  duplicate: known to be delivered, but inside the best strip
-         0  duplicate: already pictured, but the report hadn't come
-         0  duplicate: overlapped a strip that was still to be flown
-
-      == Passes: 28 ==
-         6  took a picture that was wanted
-         0  took one in spite of a cancellation
-        16  took none
-         6  haven't reported
-        Passes given new work after an acknowledged cancellation: 0
-
-      == Backups ==
-        1  pictures
-        0  cells delivered
-        0  duplicates
-
-      == Network ==
-                  sent  lost  late  echoed
-        commands    29     0     0       0
-        replies     29     0     0       0
-      """
-  })
-}
-
-test "bulletins show backups beside ordinary bookings, and rehearse with them" with scenarios {
-  options = "--backups ab --seed 51 --hours 24 --satellites 3 --clouds 60"
-    + " --loss 0 --late 0 --every 12 --rehearsals 8"
-  with_tool(() => {
-    expect with_backups(wide_fields, options) == """
-      == 0h00: 0 of 24 cells delivered ==
-        ..aaaa....bbbb..
-        ..aaaa....bbbb..
-        ..aaaa....bbbb..
-
-           order   value  delivered    due  standing
-        a  Apples      2       0/12  24h00  on track (on time in 7/8)
-        b  Barley      1       0/12  24h00  ENDANGERED (on time in 5/8)
-
-      == 12h00: 19 of 24 cells delivered ==
-        ..####....###&..
-        ..##+#....###&..
-        ..##+#....###&..
-
-           order   value  delivered    due  standing
-        a  Apples      2      10/12  24h00  on track (on time in 7/8)
-        b  Barley      1       9/12  24h00  on track (on time in 8/8)
-
-      == 24h00: 22 of 24 cells delivered ==
-        ..####....####..
-        ..####....###?..
-        ..####....###?..
-
-           order   value  delivered    due  standing
-        a  Apples      2      12/12  24h00  done at 16h48
-        b  Barley      1      10/12  24h00  UNFINISHED
-
-      == Duplicated effort: 16 of 38 clear looks at ordered cells ==
-        ..2--2....2-2-..
-        ..22-2....2220..
-        ..22-2....2220..
-        Clear looks at each cell: - is one, and * is ten or more.
-
-        22  first clear look
-        54  under cloud
-        13  duplicate: known to be delivered, but inside the best strip
-         0  duplicate: already pictured, but the report hadn't come
-         3  duplicate: overlapped a strip that was still to be flown
-
-      == Passes: 25 ==
-        11  took a picture that was wanted
-         0  took one in spite of a cancellation
-        12  took none
-         2  haven't reported
-        Passes given new work after an acknowledged cancellation: 2
-
-      == Backups ==
-        4  pictures
-        0  cells delivered
-        5  duplicates
-
-      == Network ==
-                  sent  lost  late  echoed
-        commands    43     0     0       0
-        replies     43     0     0       0
-      """
-  })
-}
-
-test "backups follow the same rules when messages are lost" with scenarios {
-  options = "--backups abb --seed 41 --hours 24 --satellites 4 --clouds 50"
-    + " --contact-minutes 2 --loss 40 --late 0 --every 48 --rehearsals 1"
-  with_tool(() => {
-    expect with_backups(wide_fields, options) == """
-      == 0h00: 0 of 24 cells delivered ==
-        ..aaaa....bbbb..
-        ..aaaa....bbbb..
-        ..aaaa....bbbb..
-
-           order   value  delivered    due  standing
-        a  Apples      2       0/12  24h00  on track (on time in 1/1)
-        b  Barley      1       0/12  24h00  on track (on time in 1/1)
-
-      == 24h00: 20 of 24 cells delivered ==
-        ..####....####..
-        ..####....?##?..
-        ..####....?#?#..
-
-           order   value  delivered    due  standing
-        a  Apples      2      12/12  24h00  done at 17h30
-        b  Barley      1       8/12  24h00  UNFINISHED
-
-      == Duplicated effort: 11 of 31 clear looks at ordered cells ==
-        ..2222....-22-..
-        ..22--....0--0..
-        ..222-....0-0-..
-        Clear looks at each cell: - is one, and * is ten or more.
-
-        20  first clear look
-        68  under cloud
-         4  duplicate: known to be delivered, but inside the best strip
-         0  duplicate: already pictured, but the report hadn't come
-         7  duplicate: overlapped a strip that was still to be flown
-
-      == Passes: 37 ==
-        14  took a picture that was wanted
-         1  took one in spite of a cancellation
-        15  took none
-         7  haven't reported
-        Passes given new work after an acknowledged cancellation: 0
-
-      == Backups ==
-        5  pictures
-        5  cells delivered
-        9  duplicates
-
-      == Network ==
-                  sent  lost  late  echoed
-        commands    94    36     0       0
-        replies     93    37     0       0
-      """
-  })
-}
-
-test "a backup's look both delivers and is a duplicate when its report overtakes another"
-    with scenarios {
-  options = "--backups a --seed 6 --hours 16 --satellites 3 --clouds 0"
-    + " --loss 0 --late 60 --every 48 --rehearsals 1"
-  with_tool(() => {
-    expect with_backups(small_plot, options) == """
-      == 0h00: 0 of 4 cells delivered ==
-        ....aa....
-        ....aa....
-
-           order  value  delivered    due  standing
-        a  Plot       1        0/4  12h00  on track (on time in 1/1)
-
-      == 16h00: 4 of 4 cells delivered ==
-        ....##....
-        ....##....
-
-           order  value  delivered    due  standing
-        a  Plot       1        4/4  12h00  done at 9h30
-
-      == Duplicated effort: 8 of 12 clear looks at ordered cells ==
-        ....33....
-        ....33....
-        Clear looks at each cell: - is one, and * is ten or more.
-
-        4  first clear look
-        0  under cloud
-        0  duplicate: known to be delivered, but inside the best strip
-        4  duplicate: already pictured, but the report hadn't come
-        4  duplicate: overlapped a strip that was still to be flown
-
-      == Passes: 19 ==
-         4  took a picture that was wanted
-         0  took one in spite of a cancellation
-        13  took none
-         2  haven't reported
-        Passes given new work after an acknowledged cancellation: 0
-
-      == Backups ==
-        2  pictures
-        4  cells delivered
-        4  duplicates
-
-      == Network ==
-                  sent  lost  late  echoed
-        commands    35     0     0       0
-        replies     64     0    45       0
-      """
-  })
-}
-
-test "the log follows a backup from its request to its cancellation" with scenarios {
-  options = "--backups a --seed 11 --hours 5 --satellites 1 --clouds 0 --contact-every 2"
-    + " --contact-minutes 1 --loss 0 --late 0 --every 48 --rehearsals 1 --log"
-  with_tool(() => {
-    expect with_backups(small_plot, options) == """
-      == 0h00: 0 of 4 cells delivered ==
-        ....aa....
-        ....aa....
-
-           order  value  delivered    due  standing
-        a  Plot       1        0/4  12h00  on track (done by 5h00 in 1/1)
-
-      0h23 satellite 0 pass 0: desk sends capture #1 of columns 4-5, rows 0-1
-      0h23 satellite 0 pass 1: desk sends capture #1 of columns 3-4, rows 0-1 (backup)
-      0h23 satellite 0 pass 0: satellite hears capture #1 of columns 4-5, rows 0-1
-      0h23 satellite 0 pass 1: satellite hears capture #1 of columns 3-4, rows 0-1
-      0h24 satellite 0 pass 0: desk hears accepted #1
-      0h24 satellite 0 pass 1: desk hears accepted #1
-      0h41 satellite 0 pass 0: flown: columns 4-5, rows 0-1, with 4 of 4 cells clear
-      2h23 satellite 0 pass 0: desk hears report of columns 4-5, rows 0-1, with 4 of 4 cells clear
-      2h23 satellite 0 pass 1: desk sends cancel #1
-      2h23 satellite 0 pass 0: desk sends receipt
-      2h23 satellite 0 pass 1: satellite hears cancel #1
-      2h23 satellite 0 pass 0: satellite hears receipt
-      2h24 satellite 0 pass 1: desk hears canceled #1
-      2h53 satellite 0 pass 1: flown: no picture
-      4h23 satellite 0 pass 1: desk hears report of no picture
-      4h23 satellite 0 pass 1: desk sends receipt
-      4h23 satellite 0 pass 1: satellite hears receipt
-      == 5h00: 4 of 4 cells delivered ==
-        ....##....
-        ....##....
-
-           order  value  delivered    due  standing
-        a  Plot       1        4/4  12h00  done at 2h23
-
-      == Duplicated effort: 0 of 4 clear looks at ordered cells ==
-        ....--....
-        ....--....
-        Clear looks at each cell: - is one, and * is ten or more.
-
-        4  first clear look
-        0  under cloud
-        0  duplicate: known to be delivered, but inside the best strip
-        0  duplicate: already pictured, but the report hadn't come
-        0  duplicate: overlapped a strip that was still to be flown
-
-      == Passes: 2 ==
-        1  took a picture that was wanted
-        0  took one in spite of a cancellation
-        1  took none
-        0  haven't reported
-        Passes given new work after an acknowledged cancellation: 0
-
-      == Backups ==
-        0  pictures
-        0  cells delivered
-        0  duplicates
-
-      == Network ==
-                  sent  lost  late  echoed
-        commands     5     0     0       0
-        replies      5     0     0       0
-      """
-  })
-}
-
 test "the help shows the option for deliveries, which takes no value" with scenarios {
   with_tool(() => {
     expect run_command("--help").stdout.contains("  --deliveries  ")

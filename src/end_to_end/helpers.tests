@@ -22,10 +22,23 @@ pub fn printout(book: Str, options: Str) -> Text {
   result.stdout
 }
 
+const printouts = embed "printouts/"
+
+// Returns a file of printouts/, which is all that some run has to print. A test first expects the
+// lines that its title is about, and then compares with this, so that no other line can change.
+pub fn recorded(name: Str) -> Text {
+  file = printouts.first_where(file => file.0 == name) else panic("no printout has that name")
+  file.1.utf8_lossy()
+}
+
 // Returns the part of a printout from this heading until the next, such as one bulletin.
 pub fn section(output: Str, heading: Str) -> Text {
   (_, some(rest)) = output.cut_text("== {heading}") else panic("no section has that heading")
   "== {heading}{rest.cut_text("\n== ").0.trim_end()}"
+}
+
+pub fn lines_with(output: Str, text: Str) -> Text {
+  output.lines().filter(line => line.contains(text)).join("\n")
 }
 
 // Returns the orders' standings in each bulletin, and the closing totals, with single spaces.
