@@ -1,11 +1,11 @@
 // What `--backups` does, and how the maps, the log and the closing account show it.
 import server/scenarios { CommandResult }
 import ../main { run_tool }
-import ./helpers { lines_with, one_forecast, printout, recorded, run_on, section, sound_link }
+import ./helpers {
+  lines_with, one_forecast, printout, recorded, run_on, section, small_plot, sound_link,
+}
 
 with scenarios
-
-const small_plot = "order a 1 12 Plot\nmap\n....aa....\n....aa....\n"
 
 const apples_and_barley =
   "order a 1 24 Apples\norder b 3 24 Barley\nmap\n..aa......bb..\n..aa......bb..\n"

@@ -10,6 +10,12 @@ pub const calm = "--clouds 0 {sound_link}"
 pub const one_forecast = "--every 48 --rehearsals 1"
 pub const daily_forecasts = "--every 24 --rehearsals 2"
 
+pub const small_plot = "order a 1 12 Plot\nmap\n....aa....\n....aa....\n"
+
+const valley: [u8] = embed "../../orders/valley.txt"
+
+pub fn valley_orders() -> Text { valley.utf8_lossy() }
+
 // Runs the tool on a file that has these orders.
 pub fn run_on(book: Str, options: Str) -> CommandResult {
   run_tool("orders {options}", files: [("orders", book)])
