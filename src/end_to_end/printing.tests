@@ -1,0 +1,51 @@
+// When the bulletins come, and what the log and the closing account say.
+import server/scenarios
+import ../main { run_tool }
+import ./helpers { calm, lines_with, printout }
+
+with scenarios
+
+const three_cells = "order p 1 24 Plot\nmap\n.pp\n.p.\n"
+
+fn bulletin_headings(output: Str) -> List<Text> {
+  lines_with(output, "delivered ==").lines().map(line => "{line}")
+}
+
+test "bulletins come at each interval, and at the end" {
+  expect bulletin_headings(printout(three_cells, "--clouds 100 --hours 5 --every 2"))
+    == [0, 2, 4, 5].map(hours => "== {hours}h00: 0 of 3 cells delivered ==")
+}
+
+test "once all is delivered, only the last bulletin is left to print" {
+  output = printout(three_cells, "--clouds 0")
+  expect bulletin_headings(output)
+    == ["== 0h00: 0 of 3 cells delivered ==", "== 72h00: 3 of 3 cells delivered =="]
+  expect output.contains("  .pp\n  .p.\n") and output.contains("  .##\n  .#.\n")
+}
+
+test "a run ends with an account of its effort" {
+  output = printout(three_cells, calm)
+  expect output.contains(
+    "== Duplicated effort: 0 of 3 clear looks at ordered cells ==\n  .--\n  .-.\n"
+  )
+  expect output.contains(" 1  took a picture that was wanted\n")
+  expect output.contains(" 0  took one in spite of a cancellation\n")
+}
+
+test "the log follows a strip from request to receipt" {
+  expect lines_with(printout(three_cells, "{calm} --satellites 1 --log"), " pass 0: ") == """
+    0h45 satellite 0 pass 0: desk sends capture #1 of columns 1-2, rows 0-1
+    0h45 satellite 0 pass 0: satellite hears capture #1 of columns 1-2, rows 0-1
+    0h46 satellite 0 pass 0: desk hears accepted #1
+    1h43 satellite 0 pass 0: flown: columns 1-2, rows 0-1, with 4 of 4 cells clear
+    4h45 satellite 0 pass 0: desk hears report of columns 1-2, rows 0-1, with 4 of 4 cells clear
+    4h45 satellite 0 pass 0: desk sends receipt
+    4h45 satellite 0 pass 0: satellite hears receipt
+    """
+}
+
+test "logging and forecasting don't change what happens" {
+  quiet = run_tool("--hours 24 --every 24 --rehearsals 1").stdout
+  busy = run_tool("--hours 24 --every 5 --rehearsals 2 --log").stdout
+  expect quiet.cut_text("== 24h00").1 is some(ending) and busy.ends_with(ending)
+}
