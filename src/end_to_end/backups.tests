@@ -36,6 +36,13 @@ test "backups are refused unless each letter is an order's" {
   }
 }
 
+test "the last of a repeated option wins, even of --backups" {
+  options = "--seed 1 --satellites 3 --every 48 --rehearsals 2"
+  output = printout(apples_and_barley, "--hours 48 {options} --backups a --backups b --hours 18")
+  expect output == printout(apples_and_barley, "{options} --backups b --hours 18")
+  expect output == recorded("repeated_options.txt")
+}
+
 test "a backup saves a plot whose booking meets cloud" {
   options = "--seed 14 --hours 16 --satellites 3 --clouds 50 {sound_link} --rehearsals 1"
   expect printout(small_plot, options).contains("done late, at 15h57")

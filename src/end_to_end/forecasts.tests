@@ -1,7 +1,7 @@
 // What the bulletins forecast for each order.
-import server/scenarios
+import server/scenarios { CommandResult }
 import ../main { run_tool }
-import ./helpers { calm, lines_with, outline, printout, sound_link }
+import ./helpers { calm, lines_with, outline, printout, recorded, section, sound_link }
 
 with scenarios
 
@@ -28,4 +28,34 @@ test "an order that's due after the campaign is forecast to be done by its end" 
     commands 16 0 0 0
     replies 16 0 0 0
     """
+}
+
+// These three pin a seed's forecasts, so they notice a rehearsal that draws its luck differently.
+test "the valley's forecasts change as its reports come in" {
+  result = run_tool("")
+  expect lines_with(result.stdout, "Bramley")
+      .lines()[..3]
+      .map(line => "{line.cut_last('(').1 else line}")
+    == [6, 11, 15].map(count => "on time in {count}/20)")
+  expect result == CommandResult { stdout: recorded("valley.txt") }
+}
+
+test "a day with no report doesn't endanger an order that depends on a daily contact" {
+  book = "order a 1 48 A\nmap\n" + "aa\n".repeat(70)
+  output =
+    printout(book, "--satellites 1 --contact-every 24 --clouds 0 --hours 48 --every 24 --seed 17")
+  expect section(output, "24h00").ends_with("0/140  48h00  on track (on time in 17/20)")
+  expect output == recorded("daily_contact.txt")
+}
+
+test "orders are forecast during long contacts, on a network with every fault" {
+  book = "order a 2 7 Apples\norder b 1 9 Barley\nmap\n" + "aaaa..bbbb\n".repeat(4)
+  options = "--hours 9 --satellites 3 --clouds 20 --contact-every 1 --contact-minutes 30"
+    + " --loss 60 --outages 30 --late 50 --echoes 10 --max-delay 3 --every 2 --rehearsals 40 --seed 5"
+  output = printout(book, options)
+  expect section(output, "4h00").ends_with("""
+      a  Apples      2      14/16  7h00  ENDANGERED (on time in 22/40)
+      b  Barley      1      13/16  9h00  on track (on time in 36/40)
+    """)
+  expect output == recorded("rough_network.txt")
 }

@@ -1,7 +1,7 @@
 // When the bulletins come, and what the log and the closing account say.
 import server/scenarios
 import ../main { run_tool }
-import ./helpers { calm, lines_with, printout }
+import ./helpers { calm, lines_with, printout, recorded }
 
 with scenarios
 
@@ -48,4 +48,31 @@ test "logging and forecasting don't change what happens" {
   quiet = run_tool("--hours 24 --every 24 --rehearsals 1").stdout
   busy = run_tool("--hours 24 --every 5 --rehearsals 2 --log").stdout
   expect quiet.cut_text("== 24h00").1 is some(ending) and busy.ends_with(ending)
+}
+
+// Every command is lost, so only its stray copy arrives.
+test "a repeated command waits for a contact, even past the longest delay" {
+  options = "--hours 8 --satellites 1 --clouds 0 --contact-every 3 --contact-minutes 1 --loss 100"
+    + " --outages 0 --late 0 --echoes 100 --max-delay 1 --rehearsals 2 --log --seed 1"
+  output = printout("order a 1 12 Plot\nmap\naaaaaa\n", options)
+  expect lines_with(output, " pass 0: ").starts_with("""
+    0h34 satellite 0 pass 0: desk sends capture #1 of columns 0-1, rows 0-0
+    1h43 satellite 0 pass 0: flown: no picture
+    3h34 satellite 0 pass 0: satellite hears capture #1 of columns 0-1, rows 0-0
+    """)
+  expect output == recorded("stray_command.txt")
+}
+
+test "a campaign of no hours has one bulletin, and every section of the closing account" {
+  book = "order a 1 0 Apples\norder b 3 24 Barley\nmap\nab\n"
+  output = printout(book, "--hours 0 --deliveries --backups b")
+  expect lines_with(output, "== ") == """
+    == 0h00: 0 of 2 cells delivered ==
+    == Deliveries: 0 cells, worth 0 ==
+    == Duplicated effort: 0 of 0 clear looks at ordered cells ==
+    == Passes: 0 ==
+    == Backups ==
+    == Network ==
+    """
+  expect output == recorded("no_hours.txt")
 }

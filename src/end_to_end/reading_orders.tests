@@ -32,3 +32,17 @@ test "a whole map can be indented, and its comments as they like" {
   expect output == printout(flush, options)
   expect output.contains("== 8h00: 4 of 4 cells delivered ==\n  ##.\n  .##\n")
 }
+
+test "a row with two faults is refused for its indentation" {
+  expect run_on("order a 1 8 A\nmap\naa\n\t#aa\na\n", "") == CommandResult {
+    exit_code: 1,
+    stderr: "cloudy: line 4: this row is indented differently from the first\n",
+  }
+}
+
+test "only the first `map` that isn't in a comment begins the map, and a second is a row" {
+  expect run_on("#map\norder a 1 8 A\nmap\naaa\n# map\nmap\naaa\n", "") == CommandResult {
+    exit_code: 1,
+    stderr: "cloudy: line 6: each cell has to be a dot or an order's letter\n",
+  }
+}
