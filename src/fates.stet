@@ -3,7 +3,7 @@
 // says.
 import random
 import ./chance { Percent }
-import ./link { Condition, Faults }
+import ./link { Fate, Faults }
 import ./messages { PassId }
 import ./minutes { Minute }
 import ./planner { Planner }
@@ -11,8 +11,9 @@ import ./planner { Planner }
 // The messages of one minute of contact that the desk has heard nothing of, `age` minutes later.
 data Unheard { age: Minute, commands: Int, reports: Int }
 
-// Fates that fit the silence equally well. `held_up` has a range of delays.
-type Fate = failed | worked | held_up(shortest: Minute, longest: Minute)
+// A fate that a contact could have had, with the log of its odds. Delays that fit the silence
+// equally well share a candidate, which has the shortest of them and says how much longer they go.
+data Candidate { fate: Fate, spread: Minute = 0, log_odds: F64 }
 
 fn fraction(percent: Percent) -> F64 { F64(percent) / 100.0 }
 
@@ -39,22 +40,27 @@ fn log_silence(unheard: [Unheard], delay: Minute, faults: Faults) -> F64 {
   total
 }
 
-// Returns each way that a contact could have gone, with the log of its odds.
+// Returns each way that a contact could have gone.
 fn weigh(
   unheard: [Unheard],
   got_through: Bool,
   prompt_answers: Int,
   faults: Faults,
-) -> List<(Fate, F64)> {
+) -> List<Candidate> {
   outages = fraction(faults.outages)
   late = fraction(faults.late)
-  var odds = List<(Fate, F64)>()
-  odds.push((:worked, ((1.0 - outages) * (1.0 - late)).ln() + log_silence(unheard, 0, faults)))
+  var candidates = List<Candidate>()
+  candidates.push(Candidate {
+    fate: :working(0),
+    log_odds: ((1.0 - outages) * (1.0 - late)).ln() + log_silence(unheard, 0, faults),
+  })
 
   // Unless the contact worked, each prompt answer was a delayed one that happened to come during
   // it. This is only roughly how often that happens.
   luck = log_power(F64(min(unheard.size, faults.max_delay)) / F64(faults.max_delay), prompt_answers)
-  if not got_through { odds.push((:failed, outages.ln() + luck)) }
+  if not got_through {
+    candidates.push(Candidate { fate: :outage, log_odds: outages.ln() + luck })
+  }
 
   // Delays differ only in which minutes' replies they would have let through by now.
   var shortest = 1
@@ -63,21 +69,28 @@ fn weigh(
     if longest < shortest { continue }
     share = F64(longest - shortest + 1) / F64(faults.max_delay)
     prior = ((1.0 - outages) * late * share).ln()
-    odds.push((:held_up(shortest, longest), prior + luck + log_silence(unheard, longest, faults)))
+    candidates.push(Candidate {
+      fate: :working(shortest),
+      spread: longest - shortest,
+      log_odds: prior + luck + log_silence(unheard, longest, faults),
+    })
+
     shortest = longest + 1
   }
 
-  odds
+  candidates
 }
 
 // If the odds allow no fate at all, the silence is left for each pass to explain.
-fn choose(odds: [(Fate, F64)], edit rng: random.Rng) -> Condition {
-  greatest = odds.max_by(option => option.1)?.1 else panic("a contact may always have worked")
-  chosen = rng.weighted(odds.map(option => (option.1 - greatest).exp())) else return :working(0)
-  match odds[chosen].0 {
-    :failed => :outage
-    :worked => :working(0)
-    :held_up(shortest, longest) => :working(rng.between(shortest, longest))
+fn choose(candidates: [Candidate], edit rng: random.Rng) -> Fate {
+  likeliest = candidates.max_by(candidate => candidate.log_odds)
+    else panic("a contact may always have worked")
+  weights = candidates.map(candidate => (candidate.log_odds - likeliest.log_odds).exp())
+  position = rng.weighted(weights) else return :working(0)
+  chosen = candidates[position]
+  match chosen.fate {
+    :outage | :working(0) => chosen.fate
+    :working(shortest) => :working(rng.between(shortest, shortest + chosen.spread))
   }
 }
 
@@ -106,13 +119,13 @@ pub fn draw(
   now: Minute,
   faults: Faults,
   edit rng: random.Rng,
-) -> Map<Int, Condition> {
+) -> Map<Int, Fate> {
   contacts = desk.timetable.contacts[satellite]
   logbook = desk.logbooks[satellite]
   booked = silent.filter(pass => desk.bookings[pass].stage is not :free)
   since = booked.map(pass => desk.bookings[pass].assigned_at).min() else now
 
-  var fates = Map<Int, Condition>()
+  var fates = Map<Int, Fate>()
   for contact in contacts.latest(since)..=contacts.latest(now) {
     opening = contacts.opening(contact)
     var unheard = List<Unheard>()
@@ -122,8 +135,8 @@ pub fn draw(
 
     if unheard.is_empty() { continue }
     got_through = logbook.got_through(contact, faults.longest_delay())
-    odds = weigh(unheard, got_through, logbook.prompt_answers(contact), faults)
-    fates[contact] = choose(odds, edit rng)
+    candidates = weigh(unheard, got_through, logbook.prompt_answers(contact), faults)
+    fates[contact] = choose(candidates, edit rng)
   }
 
   fates

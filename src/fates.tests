@@ -19,7 +19,7 @@ fn new_desk(first: Minute = 0) -> Planner {
 
 // Names how the contact at this minute went, and whether its delay was more than ten minutes.
 fn describe(world: Simulation, minute: Minute) -> Text {
-  match world.links[0].condition(minute) else panic("that's a minute of contact") {
+  match world.links[0].fate_at(minute) else panic("that's a minute of contact") {
     :outage => "{minute}: failed"
     :working(0) => "{minute}: worked"
     :working(delay) => "{minute}: held up, long: {delay > 10}"
@@ -64,8 +64,8 @@ test "a contact whose answer came at once didn't fail, and was seldom held up" {
 test "a silence that's too long for a float still has its odds" {
   var rng = random.new(1)
   unheard = [Unheard { age: 9, commands: 5000, reports: 5000 }]
-  odds = weigh(unheard, true, 0, Faults { loss: 50, outages: 50, late: 100, max_delay: 1 })
-  expect choose(odds, edit rng) == :working(1)
+  candidates = weigh(unheard, true, 0, Faults { loss: 50, outages: 50, late: 100, max_delay: 1 })
+  expect choose(candidates, edit rng) == :working(1)
 }
 
 test "before the first minute, no contact has a fate, even one that's open then" {

@@ -319,6 +319,6 @@ test "no rehearsal has a contact fail, if a reply has come that no other could h
     out = world.desk.bookings.filter(booking => booking.stage is not :free | :reported)
     since = out.map(booking => booking.assigned_at).min() else continue
     link = Simulation.around(world.desk, world.now, climate, edit rng).links[0]
-    for minute in got_through { expect minute < since or link.condition(minute) != :outage }
+    for minute in got_through { expect minute < since or link.fate_at(minute) != :outage }
   }
 }

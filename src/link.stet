@@ -90,15 +90,15 @@ fn Channel.take_over<T: Copy>(edit self, other: Channel<T>) {
   }
 }
 
-// How a contact goes. It's the same for the whole of that contact.
-pub type Condition = working(reply_delay: Minute) | outage
+// How a contact goes, for the whole of its length. If it works, its replies may still be held up.
+pub type Fate = working(reply_delay: Minute) | outage
 
 pub type Link {
   pub readonly contacts: Contacts,
   pub readonly faults: Faults,
   seed: Int,
   rng: random.Rng,
-  fates: Frozen<Map<Int, Condition>>,  // of the contacts that aren't left to the seed, by number
+  fates: Frozen<Map<Int, Fate>>,  // of the contacts that aren't left to the seed, by number
   up: Channel<Uplink> = Channel {},
   down: Channel<Downlink> = Channel {},
 }
@@ -107,7 +107,7 @@ pub fn Link.new(contacts: Contacts, faults: Faults, seed: Int) -> Link {
   Link { contacts, faults, seed, rng: random.new(seed), fates: Frozen.of(Map()) }
 }
 
-pub fn Link.set_fates(edit self, take fates: Map<Int, Condition>) { @fates = Frozen.of(fates) }
+pub fn Link.set_fates(edit self, take fates: Map<Int, Fate>) { @fates = Frozen.of(fates) }
 
 // Returns an empty link with the fates that are set on this one, and its own luck in all else.
 pub fn Link.reseeded(self, seed: Int) -> Link {
@@ -115,7 +115,7 @@ pub fn Link.reseeded(self, seed: Int) -> Link {
 }
 
 // Returns none between contacts.
-pub fn Link.condition(self, now: Minute) -> Condition? {
+pub fn Link.fate_at(self, now: Minute) -> Fate? {
   claim (result is not none) == @contacts.includes(now)
 
   if not @contacts.is_open(now) { return none }
@@ -127,12 +127,12 @@ pub fn Link.condition(self, now: Minute) -> Condition? {
 }
 
 pub fn Link.send_up(edit self, message: Uplink, now: Minute) {
-  delay: Minute? = if @condition(now) is some(:working(_)) { 0 } else { none }
+  delay: Minute? = if @fate_at(now) is some(:working(_)) { 0 } else { none }
   @up.send(message, now, delay, @faults, edit @rng)
 }
 
 pub fn Link.send_down(edit self, message: Downlink, now: Minute) {
-  delay: Minute? = if @condition(now) is some(:working(wait)) { wait } else { none }
+  delay: Minute? = if @fate_at(now) is some(:working(wait)) { wait } else { none }
   @down.send(message, now, delay, @faults, edit @rng)
 }
 
@@ -140,7 +140,7 @@ pub fn Link.send_down(edit self, message: Downlink, now: Minute) {
 pub fn Link.arrivals_at_satellite(edit self, now: Minute) -> List<Uplink> {
   claim if not (old @contacts).includes(now) { result.is_empty() }
 
-  if @condition(now) is some(:working(_)) { @up.arrivals(now) } else { [] }
+  if @fate_at(now) is some(:working(_)) { @up.arrivals(now) } else { [] }
 }
 
 // A reply that's held up is already on the ground, so it may arrive between contacts.

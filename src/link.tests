@@ -45,16 +45,15 @@ test "the traffic's counts match what arrives" {
 test "contacts fail or run late as often as was asked, each for the whole of its length" {
   faults = Faults { outages: 20, late: 50, max_delay: 4 }
   link = Link(Contacts { first: 8, period: 10, length: 3 }, faults, 1)
-  conditions = List.filled_by(2000, contact => link.condition(8 + 10 * contact))
-  for contact, condition in conditions {
-    expect [9, 10, 11].map(minute => link.condition(minute + 10 * contact))
-      == [condition, condition, none]
+  fates = List.filled_by(2000, contact => link.fate_at(8 + 10 * contact))
+  for contact, fate in fates {
+    expect [9, 10, 11].map(minute => link.fate_at(minute + 10 * contact)) == [fate, fate, none]
   }
 
-  expect 350 < conditions.count(condition => condition == :outage) < 450
-  expect 730 < conditions.count(condition => condition == :working(0)) < 870
+  expect 350 < fates.count(fate => fate == :outage) < 450
+  expect 730 < fates.count(fate => fate == :working(0)) < 870
   for delay in 1..=4 {
-    expect 160 < conditions.count(condition => condition == :working(delay)) < 240
+    expect 160 < fates.count(fate => fate == :working(delay)) < 240
   }
 }
 
@@ -65,7 +64,7 @@ test "a late reply arrives after just its contact's delay, and is counted as lat
     start = 10 * contact
     link.send_down(reply, start)
     for wait in 0..10 {
-      is_due = link.condition(start) == :working(wait)
+      is_due = link.fate_at(start) == :working(wait)
       expect link.arrivals_at_desk(start + wait).size == if is_due { 1 } else { 0 }
     }
   }
@@ -88,7 +87,7 @@ test "not even a stray command gets through an outage" {
   var outages = 0
   for now in 0..500 by 10 {
     link.send_up(command, now)
-    is_out = link.condition(now) == :outage
+    is_out = link.fate_at(now) == :outage
     expect link.arrivals_at_satellite(now).is_empty() == is_out
     if is_out { outages += 1 }
   }

@@ -71,7 +71,7 @@ test "a contact that the desk's logbook vouches for really got through" (
   for satellite, link in world.links {
     for contact in -1..=link.contacts.latest(world.now) {
       if world.desk.logbooks[satellite].got_through(contact, faults.longest_delay()) {
-        expect link.condition(link.contacts.opening(contact)) != :outage
+        expect link.fate_at(link.contacts.opening(contact)) != :outage
       }
     }
   }
@@ -205,6 +205,6 @@ test "each satellite's contacts fail by themselves" {
   always = Fleet { satellites: 2, contact_period: 1, contact_length: 1 }
   settings = Campaign { ..campaign(0, Faults { outages: 50 }, 1, 1), fleet: always }
   links = Simulation(orders.parse(farms), settings).links
-  is_same = List.filled_by(1000, now => links[0].condition(now) == links[1].condition(now))
+  is_same = List.filled_by(1000, now => links[0].fate_at(now) == links[1].fate_at(now))
   expect 450 < is_same.count(same => same) < 550
 }
