@@ -3,10 +3,10 @@
 // says.
 import random
 import ./chance { Percent }
-import ./link { Fate, Faults }
-import ./messages { PassId }
+import ./link { Fate, Fates, Faults }
 import ./minutes { Minute }
 import ./planner { Planner }
+import ./silence { Silence }
 
 // The messages of one minute of contact that the desk has heard nothing of, `age` minutes later.
 data Unheard { age: Minute, commands: Int, reports: Int }
@@ -94,10 +94,10 @@ fn choose(candidates: [Candidate], edit rng: random.Rng) -> Fate {
   }
 }
 
-// Even a pass with no strip sends its report in each minute of contact, until that's heard.
-fn unheard_at(desk: Planner, passes: [PassId], minute: Minute, now: Minute) -> Unheard {
-  var commands = 0, reports = 0
-  for pass in passes {
+fn unheard_at(desk: Planner, silence: Silence, minute: Minute, now: Minute) -> Unheard {
+  // Even a pass with no strip sends its report in each minute of contact, until that's heard.
+  var commands = 0, reports = silence.idle.count(pass => desk.timetable.passes[pass].at <= minute)
+  for pass in silence.booked {
     booking = desk.bookings[pass]
     if desk.timetable.passes[pass].at <= minute {
       reports += 1
@@ -109,28 +109,25 @@ fn unheard_at(desk: Planner, passes: [PassId], minute: Minute, now: Minute) -> U
   Unheard { age: now - 1 - minute, commands, reports }
 }
 
-// Returns the fates by the contacts' numbers, back to the oldest strip that's still out. A contact
-// that's under way has one too. `silent` lists the satellite's passes that are booked or flown, and
-// haven't reported.
+// Returns the fates back to the oldest strip that's still out. A contact that's under way has one
+// too.
 pub fn draw(
   desk: Planner,
-  satellite: Size,
-  silent: [PassId],
+  silence: Silence,
   now: Minute,
   faults: Faults,
   edit rng: random.Rng,
-) -> Map<Int, Fate> {
-  contacts = desk.timetable.contacts[satellite]
-  logbook = desk.logbooks[satellite]
-  booked = silent.filter(pass => desk.bookings[pass].stage is not :free)
-  since = booked.map(pass => desk.bookings[pass].assigned_at).min() else now
+) -> Fates {
+  contacts = desk.timetable.contacts[silence.satellite]
+  logbook = desk.logbooks[silence.satellite]
+  since = silence.booked.map(pass => desk.bookings[pass].assigned_at).min() else now
 
   var fates = Map<Int, Fate>()
   for contact in contacts.latest(since)..=contacts.latest(now) {
     opening = contacts.opening(contact)
     var unheard = List<Unheard>()
     for minute in max(opening, 0)..min(opening + contacts.length, now) {
-      unheard.push(unheard_at(desk, silent, minute, now))
+      unheard.push(unheard_at(desk, silence, minute, now))
     }
 
     if unheard.is_empty() { continue }
@@ -139,5 +136,5 @@ pub fn draw(
     fates[contact] = choose(candidates, edit rng)
   }
 
-  fates
+  Frozen.of(fates)
 }

@@ -33,14 +33,14 @@ test "after total silence, each contact has had each fate as often as in real ru
   climate = Climate { clouds: 0, faults }
   var real = Map<Text, Int>(), made_up = Map<Text, Int>(), rng = random.new(1), runs = 0
   while runs < 2000 {
-    var world = Simulation.around(new_desk(), 0, climate, edit rng), is_silent = true
+    var world = Simulation.without_past(new_desk(), 0, climate, edit rng), is_silent = true
     while is_silent and world.now < now {
       is_silent = not world.step().any(event => event is :desk_heard(_))
     }
 
     if not is_silent { continue }
     runs += 1
-    rehearsal = Simulation.around(world.desk, now, climate, edit rng)
+    rehearsal = Simulation.with_made_up_past(world.desk, now, climate, edit rng)
     for minute in [2, 22] {
       real.increment(describe(world, minute))
       made_up.increment(describe(rehearsal, minute))
@@ -57,7 +57,8 @@ test "a contact whose answer came at once didn't fail, and was seldom held up" {
   _ = desk.contact(0, 0)
   desk.receive(Downlink { pass: 1, reply: :accepted(1) }, 1)
   faults = Faults { loss: 60, outages: 50, late: 50, max_delay: 600 }
-  drawn = List.filled_by(1000, _ => draw(desk, 0, [0, 1, 2], 5, faults, edit rng)[0])
+  silence = Silence { satellite: 0, booked: [1, 2], idle: [0] }
+  drawn = List.filled_by(1000, _ => draw(desk, silence, 5, faults, edit rng)[0])
   expect not drawn.has(:outage) and drawn.count(fate => fate == :working(0)) > 900
 }
 
@@ -70,5 +71,6 @@ test "a silence that's too long for a float still has its odds" {
 
 test "before the first minute, no contact has a fate, even one that's open then" {
   var rng = random.new(1)
-  expect draw(new_desk(each(0, 19)), 0, [], 0, Faults { outages: 50 }, edit rng).is_empty()
+  silence = Silence { satellite: 0 }
+  expect draw(new_desk(each(0, 19)), silence, 0, Faults { outages: 50 }, edit rng).is_empty()
 }

@@ -32,7 +32,7 @@ fn rehearse(desk: Planner, now: Minute, climate: Climate, edit rng: random.Rng) 
   until = min(last + 1, desk.timetable.end)
   if now >= until { return desk.ledger }
 
-  var world = Simulation.around(desk, now, climate, edit rng)
+  var world = Simulation.with_made_up_past(desk, now, climate, edit rng)
   while world.now < until and not world.desk.ledger.is_complete() { _ = world.step() }
   world.desk.ledger
 }

@@ -77,7 +77,7 @@ test "with no cloud and no faults, a rehearsal from any time matches the real ru
   var world = start(calm, each(0..4))
   while world.now < now { _ = world.step() }
   var rng = chance.source(9, [])
-  var rehearsal = Simulation.around(world.desk, now, calm, edit rng)
+  var rehearsal = Simulation.with_made_up_past(world.desk, now, calm, edit rng)
   while world.now < 24 * hour {
     _ = world.step()
     _ = rehearsal.step()
@@ -129,7 +129,9 @@ test "where nothing is left to chance, a rehearsal from any minute matches the r
   real = deliveries_by_the_end(world)
   while not world.is_over() {
     if world.step().is_empty() { continue }
-    expect deliveries_by_the_end(Simulation.around(world.desk, world.now, sure, edit rng)) == real
+    expect deliveries_by_the_end(
+      Simulation.with_made_up_past(world.desk, world.now, sure, edit rng)
+    ) == real
   }
 }
 
@@ -179,7 +181,10 @@ test "what the desk can't see is as common in its rehearsals as in real runs" {
       _ = world.step()
       if world.now % (2 * hour) != 0 { continue }
       tally_unseen(world, edit real)
-      tally_unseen(Simulation.around(world.desk, world.now, climate, edit rng), edit made_up)
+      tally_unseen(
+        Simulation.with_made_up_past(world.desk, world.now, climate, edit rng),
+        edit made_up,
+      )
     }
   }
 
@@ -259,7 +264,10 @@ test "strips that share their contacts share their luck, in rehearsals as in rea
       _ = world.step()
       if world.now % (5 * hour) != 0 { continue }
       tally_batches(world, edit real)
-      tally_batches(Simulation.around(world.desk, world.now, climate, edit rng), edit made_up)
+      tally_batches(
+        Simulation.with_made_up_past(world.desk, world.now, climate, edit rng),
+        edit made_up,
+      )
     }
   }
 
@@ -318,7 +326,7 @@ test "no rehearsal has a contact fail, if a reply has come that no other could h
     if events.is_empty() { continue }
     out = world.desk.bookings.filter(booking => booking.stage is not :free | :reported)
     since = out.map(booking => booking.assigned_at).min() else continue
-    link = Simulation.around(world.desk, world.now, climate, edit rng).links[0]
+    link = Simulation.with_made_up_past(world.desk, world.now, climate, edit rng).links[0]
     for minute in got_through { expect minute < since or link.fate_at(minute) != :outage }
   }
 }

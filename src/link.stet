@@ -93,26 +93,29 @@ fn Channel.take_over<T: Copy>(edit self, other: Channel<T>) {
 // How a contact goes, for the whole of its length. If it works, its replies may still be held up.
 pub type Fate = working(reply_delay: Minute) | outage
 
+// The fates of the contacts that aren't left to a link's seed, by their numbers. Many links can
+// share them.
+pub type Fates = Frozen<Map<Int, Fate>>
+
 pub type Link {
   pub readonly contacts: Contacts,
   pub readonly faults: Faults,
   seed: Int,
   rng: random.Rng,
-  fates: Frozen<Map<Int, Fate>>,  // of the contacts that aren't left to the seed, by number
+  fates: Fates,
   up: Channel<Uplink> = Channel {},
   down: Channel<Downlink> = Channel {},
 }
 
 pub fn Link.new(contacts: Contacts, faults: Faults, seed: Int) -> Link {
-  Link { contacts, faults, seed, rng: random.new(seed), fates: Frozen.of(Map()) }
+  Link.with_fates(contacts, faults, seed, Frozen.of(Map()))
 }
 
-pub fn Link.set_fates(edit self, take fates: Map<Int, Fate>) { @fates = Frozen.of(fates) }
-
-// Returns an empty link with the fates that are set on this one, and its own luck in all else.
-pub fn Link.reseeded(self, seed: Int) -> Link {
-  Link { contacts: @contacts, faults: @faults, seed, rng: random.new(seed), fates: @fates }
+pub fn Link.with_fates(contacts: Contacts, faults: Faults, seed: Int, take fates: Fates) -> Link {
+  Link { contacts, faults, seed, rng: random.new(seed), fates }
 }
+
+pub fn Link.set_fates(edit self, take fates: Fates) { @fates = fates }
 
 // Returns none between contacts.
 pub fn Link.fate_at(self, now: Minute) -> Fate? {

@@ -3,12 +3,33 @@
 import random
 import ./booking { Booking }
 import ./chance { fresh_seed }
-import ./link { Faults, Link }
+import ./link { Fates, Faults, Link }
 import ./messages { Downlink, PassId, Uplink }
 import ./minutes { Minute }
 import ./planner { Planner }
 import ./sky { Sky }
 import ./slot { Slot }
+
+// One satellite's passes that the desk is waiting to hear from.
+pub data Silence {
+  satellite: Size,
+  booked: List<PassId> = [],  // with a strip that's still out, even one that's being canceled
+  idle: List<PassId> = [],    // flown with no strip, so only an empty report is to come
+}
+
+// Returns a Silence for each satellite.
+pub fn list(desk: Planner, now: Minute) -> List<Silence> {
+  var silences = List.filled_by(desk.timetable.contacts.size, satellite => Silence { satellite })
+  for id, pass in desk.timetable.passes {
+    match desk.bookings[id].stage {
+      :requested(_) | :accepted(_) | :canceling(_) => silences[pass.satellite].booked.push(id)
+      :free => if pass.at < now { silences[pass.satellite].idle.push(id) }
+      :reported => {}
+    }
+  }
+
+  silences
+}
 
 // A pass's slot on its satellite, and a link that holds its messages that are still on their way.
 pub data Guess { slot: Slot, link: Link }
@@ -16,24 +37,25 @@ pub data Guess { slot: Slot, link: Link }
 // A silence that this many replays can't explain is put down to the loss of every message.
 const max_replays = 1000
 
-// Replays the pass's messages until the desk is left as much in the dark as it really is. So each
-// explanation of the silence comes up as often as the odds say. The link's past contacts have their
-// fates already, and only the luck of each message is drawn again.
+// Replays a booked pass's messages until the desk is left as much in the dark as it really is. So
+// each explanation of the silence comes up as often as the odds say. Each replay has a new link
+// with these fates, so only the luck of each message is drawn again.
 pub fn explain(
   desk: Planner,
   pass: PassId,
   now: Minute,
   sky: Sky,
-  link: Link,
+  faults: Faults,
+  fates: Fates,
   edit rng: random.Rng,
 ) -> Guess {
+  contacts = desk.timetable.contacts[desk.timetable.passes[pass].satellite]
   for _ in 0..max_replays {
-    if replay(desk, pass, now, sky, link.reseeded(fresh_seed(edit rng))) is some(guess) {
-      return guess
-    }
+    link = Link.with_fates(contacts, faults, fresh_seed(edit rng), fates)
+    if replay(desk, pass, now, sky, link) is some(guess) { return guess }
   }
 
-  replay(desk, pass, now, sky, Link(link.contacts, Faults { loss: 100 }, 0))
+  replay(desk, pass, now, sky, Link(contacts, Faults { loss: 100 }, 0))
     else panic("a dead link carries no reply")
 }
 

@@ -1,4 +1,6 @@
 // Runs the desk and the satellites a minute at a time. They share nothing but their links.
+part past
+
 import random
 import ./booking { Kind }
 import ./chance { Percent, fresh_seed }
@@ -37,45 +39,25 @@ pub type Simulation {
   claim @satellites.size == @links.size == @desk.timetable.contacts.size
   claim every index, link in @links { link.contacts == @desk.timetable.contacts[index] }
 
+// Starts the real campaign.
 pub fn Simulation.new(take book: Book, campaign: Campaign) -> Simulation {
   Campaign { fleet, climate, patience, end, seed } = campaign
   var rng = random.new(seed)
   schedule = timetable.generate(fleet, book.columns, book.rows, end, fresh_seed(edit rng))
-  Simulation.around(Planner(book, schedule, patience), 0, climate, edit rng)
+  Simulation.without_past(Planner(book, schedule, patience), 0, climate, edit rng)
 }
 
-// Makes up a world that fits what the desk knows at this time, and so how the past contacts went,
-// and what has become of each strip that's still to be reported.
-pub fn Simulation.around(
+// Draws a world's clouds and faults. Nothing is on board, and no message is on its way.
+pub fn Simulation.without_past(
   take desk: Planner,
   now: Minute,
   climate: Climate,
   edit rng: random.Rng,
 ) -> Simulation {
   sky = Sky { cover: climate.clouds, seed: fresh_seed(edit rng) }
-  var links =
+  links =
     desk.timetable.contacts.map(contacts => Link(contacts, climate.faults, fresh_seed(edit rng)))
-  var silent = List.filled(links.size, List<PassId>())
-  for id, pass in desk.timetable.passes {
-    stage = desk.bookings[id].stage
-    if stage is :reported or stage is :free and pass.at >= now { continue }
-    silent[pass.satellite].push(id)
-  }
-
-  var satellites = List<Satellite>()
-  for satellite, edit link in links {
-    link.set_fates(fates.draw(desk, satellite, silent[satellite], now, climate.faults, edit rng))
-    var slots = Map<PassId, Slot>()
-    for id in silent[satellite] {
-      if desk.bookings[id].stage is :free { continue }
-      guess = silence.explain(desk, id, now, sky, link, edit rng)
-      slots[id] = guess.slot
-      link.take_over(guess.link)
-    }
-
-    satellites.push(Satellite(slots))
-  }
-
+  satellites = List.filled(links.size, Satellite())
   next_pass = desk.timetable.first_pass_from(now)
   Simulation { now, desk, satellites, links, sky, next_pass }
 }
