@@ -1,4 +1,4 @@
-import ./chance { Percent }
+import ./fixtures { AnyFaults, FewMinutes, FewSatellites, calm, usual_faults }
 import ./grid { Cell, Reach }
 import ./link { Faults }
 import ./messages { Downlink }
@@ -7,7 +7,7 @@ import ./orders
 import ./simulation { Campaign }
 import ./timetable { Contacts, Fleet, Pass, Timetable }
 
-const farms = """
+const mixed_deadlines = """
   order a 1 0 Impossible
   order b 3 20 Tight
   order c 1 200 Easy
@@ -17,14 +17,11 @@ const farms = """
   ...bb.b.cc.
   """
 
-const rough = Climate {
-  clouds: 40,
-  faults: Faults { loss: 20, outages: 10, late: 25, echoes: 5, max_delay: 10 * hour },
-}
+const usual_climate = Climate { clouds: 40, faults: usual_faults }
 
 fn start(climate: Climate, seed: Int) -> Simulation {
   fleet = Fleet { satellites: 3, contact_period: 4 * hour, contact_length: 5 }
-  Simulation(orders.parse(farms), Campaign {
+  Simulation(orders.parse(mixed_deadlines), Campaign {
     fleet,
     climate,
     patience: 4 * hour,
@@ -40,7 +37,7 @@ test "an order is endangered once a quarter of the rehearsals miss it" {
 
 test "an impossible order is always missed, and an easy one only under solid cloud" {
   (clouds, easy) = each((40, 10), (100, 0))
-  climate = Climate { ..rough, clouds }
+  climate = Climate { ..usual_climate, clouds }
   outlook = make(start(climate, 1).desk, 0, climate, 10, 1)
   expect outlook.on_time[0] == 0 and outlook.on_time[2] == easy
 }
@@ -60,7 +57,6 @@ fn one_chance(reports_at: Minute, end: Minute) -> Planner {
 
 test "a rehearsal counts a report in the minute that it's due, but none after the campaign" {
   (reports_at, end, on_time) = each((60, 99, 3), (61, 99, 0), (50, 51, 3), (50, 50, 0))
-  calm = Climate { clouds: 0, faults: Faults {} }
   expect make(one_chance(reports_at, end), 0, calm, 3, 1)
     == Forecast { rehearsals: 3, on_time: [on_time] }
 }
@@ -72,7 +68,6 @@ test "an order's only chance is forecast at its true odds, and differently for e
 }
 
 test "with no cloud and no faults, a rehearsal from any time matches the real run" {
-  calm = Climate { clouds: 0, faults: Faults {} }
   now = each(0..12) * hour
   var world = start(calm, each(0..4))
   while world.now < now { _ = world.step() }
@@ -90,9 +85,9 @@ test "orders that are called endangered are missed far more often than those tha
   set_time_limit(120s)
   var warned = List<Bool>(), reassured = List<Bool>()
   for seed in 0..1000 {
-    var world = start(rough, seed)
+    var world = start(usual_climate, seed)
     while world.now < 12 * hour { _ = world.step() }
-    outlook = make(world.desk, world.now, rough, 20, seed)
+    outlook = make(world.desk, world.now, usual_climate, 20, seed)
     while world.now <= 20 * hour { _ = world.step() }
     is_missed = world.desk.ledger.progress(1).finished is none
     if outlook.is_endangered(1) { warned.push(is_missed) } else { reassured.push(is_missed) }
@@ -105,12 +100,8 @@ test "orders that are called endangered are missed far more often than those tha
 test "a strip whose acknowledgment is still on its way isn't taken to be lost" {
   var desk = one_chance(60, 99)
   _ = desk.contact(0, 0)
-  calm = Climate { clouds: 0, faults: Faults {} }
   expect make(desk, 1, calm, 3, 1) == Forecast { rehearsals: 3, on_time: [3] }
 }
-
-type FewSatellites = Int where 1 <= it <= 4
-type FewMinutes = Int where 1 <= it <= 4
 
 // Replies are held up by exactly a minute or not at all, so nothing here is left to chance.
 test "where nothing is left to chance, a rehearsal from any minute matches the real run" (
@@ -122,7 +113,7 @@ test "where nothing is left to chance, a rehearsal from any minute matches the r
   sure = Climate { clouds: 0, faults: Faults { late: if is_late { 100 } else { 0 } } }
   fleet = Fleet { satellites, contact_period: 2 * hour, contact_length }
   campaign = Campaign { fleet, climate: sure, patience: hour, end: 8 * hour, seed }
-  var book = orders.parse(farms)
+  var book = orders.parse(mixed_deadlines)
   gets_backups = each(false, true)
   for edit order in book.orders { order.gets_backups = gets_backups }
   var world = Simulation(book, campaign), rng = chance.source(9, [])
@@ -176,7 +167,7 @@ test "what the desk can't see is as common in its rehearsals as in real runs" {
   var real = Map<Unseen, Int>(), made_up = Map<Unseen, Int>(), rng = chance.source(9, [])
   for seed in 0..200 {
     campaign = Campaign { fleet, climate, patience: hour, end: 30 * hour, seed }
-    var world = Simulation(orders.parse(farms), campaign)
+    var world = Simulation(orders.parse(mixed_deadlines), campaign)
     while not world.is_over() {
       _ = world.step()
       if world.now % (2 * hour) != 0 { continue }
@@ -199,14 +190,13 @@ test "what the desk can't see is as common in its rehearsals as in real runs" {
 test "a silence that the odds can't explain is put down to a dead link" {
   var desk = one_chance(60, 99)
   _ = desk.contact(0, 0)
-  calm = Climate { clouds: 0, faults: Faults {} }
   expect make(desk, 2, calm, 3, 1) == Forecast { rehearsals: 3, on_time: [0] }
 }
 
 // Four of the five strips are acknowledged. The fifth is on board 95 times in 100, and the next
 // day's contact works 90 times in 100.
 test "a strip is taken to be on board if the others of its contact were acknowledged" {
-  climate = Climate { clouds: 0, faults: Faults { ..rough.faults, late: 0 } }
+  climate = Climate { clouds: 0, faults: Faults { ..usual_faults, late: 0 } }
   fleet = Fleet { satellites: 1, contact_period: 24 * hour, contact_length: 5 }
   field = orders.parse("order a 1 48 A\nmap\n" + "aa\n".repeat(70))
   campaign = Campaign { fleet, climate, patience: 4 * hour, end: 48 * hour, seed: 25 }
@@ -248,7 +238,7 @@ test "strips that share their contacts share their luck, in rehearsals as in rea
   (faults, contact_length) = each(
     (Faults { outages: 50, late: 50, max_delay: 20 * hour }, 1),
     (Faults { loss: 40, outages: 40 }, 2),
-    (rough.faults, 1),
+    (usual_faults, 1),
     (Faults { loss: 60, outages: 30, late: 40, echoes: 30, max_delay: 8 * hour }, 5),
   )
 
@@ -299,19 +289,16 @@ fn could_have_sent(world: Simulation, message: Downlink, now: Minute) -> List<Mi
     .filter(minute => max(from, earliest) <= minute < until and link.contacts.is_open(minute))
 }
 
-type Delay = Int where 1 <= it <= 600
-
 test "no rehearsal has a contact fail, if a reply has come that no other could have carried" (
-  odds: (Percent, Percent, Percent, Percent),
-  max_delay: Delay,
+  drawn: AnyFaults,
   contact_length: FewMinutes,
   seed: Int,
 ) {
-  faults = Faults { loss: odds.0, outages: odds.1, late: odds.2, echoes: odds.3, max_delay }
+  faults = drawn.faults()
   climate = Climate { clouds: 100, faults }
   fleet = Fleet { satellites: 1, contact_period: 3 * hour, contact_length }
   campaign = Campaign { fleet, climate, patience: hour, end: 20 * hour, seed }
-  var world = Simulation(orders.parse(farms), campaign), rng = chance.source(9, [])
+  var world = Simulation(orders.parse(mixed_deadlines), campaign), rng = chance.source(9, [])
   var got_through = Set<Minute>()
   while not world.is_over() {
     now = world.now

@@ -1,9 +1,12 @@
 // Whole campaigns, watched by the auditor.
 import ./auditor { Auditor, BackupTurn }
 import ./effort
+import ./fixtures {
+  AnyFaults, Delay, FewMinutes, FewSatellites, rough_faults, small_campaign, small_fleet,
+}
 import ./minutes { hour }
 
-const farms = """
+const mixed_values = """
   order a 5 20 Dear
   order b 2 30 Fair
   order c 1 40 Cheap
@@ -15,25 +18,14 @@ const farms = """
   """
 
 fn audit(campaign: Campaign) -> (Simulation, Auditor) {
-  auditor.audit(orders.parse(farms), campaign)
+  auditor.audit(orders.parse(mixed_values), campaign)
 }
 
-const fleet = Fleet { satellites: 3, contact_period: 3 * hour, contact_length: 4 }
-const rough = Faults { loss: 30, outages: 20, late: 40, echoes: 30, max_delay: 8 * hour }
-
-fn campaign(clouds: Percent, faults: Faults, seed: Int, hours: Int) -> Campaign {
-  Campaign { fleet, climate: Climate { clouds, faults }, patience: hour, end: hours * hour, seed }
-}
-
-type FewSatellites = Int where 1 <= it <= 4
-type FewMinutes = Int where 1 <= it <= 6
-type Delay = Int where 1 <= it <= 600
 type Due = Int where 0 <= it <= 40 * hour
 
 test "the rules hold in any weather, on any network" (
   clouds: Percent,
-  odds: (Percent, Percent, Percent, Percent),
-  max_delay: Delay,
+  drawn: AnyFaults,
   patience: Delay,
   satellites: FewSatellites,
   contact_length: FewMinutes,
@@ -41,11 +33,11 @@ test "the rules hold in any weather, on any network" (
   backups: [Bool; 3],
   seed: Int,
 ) {
-  var book = orders.parse(farms)
+  var book = orders.parse(mixed_values)
   for index, due in dues { book.orders[index].due = due }
-  faults = Faults { loss: odds.0, outages: odds.1, late: odds.2, echoes: odds.3, max_delay }
+  faults = drawn.faults()
   settings = Campaign {
-    ..campaign(clouds, faults, seed, 20),
+    ..small_campaign(clouds, faults, seed, 20),
     fleet: Fleet { satellites, contact_period: 2 * hour, contact_length },
     patience,
   }
@@ -56,15 +48,14 @@ test "the rules hold in any weather, on any network" (
 }
 
 test "a contact that the desk's logbook vouches for really got through" (
-  odds: (Percent, Percent, Percent, Percent),
-  max_delay: Delay,
+  drawn: AnyFaults,
   contact_length: FewMinutes,
   seed: Int,
 ) {
-  faults = Faults { loss: odds.0, outages: odds.1, late: odds.2, echoes: odds.3, max_delay }
-  var world = Simulation(orders.parse(farms), Campaign {
-    ..campaign(70, faults, seed, 30),
-    fleet: Fleet { ..fleet, contact_period: each(contact_length, 2 * hour), contact_length },
+  faults = drawn.faults()
+  var world = Simulation(orders.parse(mixed_values), Campaign {
+    ..small_campaign(70, faults, seed, 30),
+    fleet: Fleet { ..small_fleet, contact_period: each(contact_length, 2 * hour), contact_length },
   })
 
   while not world.is_over() { _ = world.step() }
@@ -78,10 +69,14 @@ test "a contact that the desk's logbook vouches for really got through" (
 }
 
 test "the rules hold through every turn that a backup can take" {
-  var book = orders.parse(farms), turns = Set<BackupTurn>()
+  var book = orders.parse(mixed_values), turns = Set<BackupTurn>()
   for index in 1..3 { book.orders[index].gets_backups = true }
   for seed in 0..20 {
-    settings = Campaign { ..campaign(50, rough, seed, 40), fleet: Fleet { ..fleet, satellites: 6 } }
+    settings = Campaign {
+      ..small_campaign(50, rough_faults, seed, 40),
+      fleet: Fleet { ..small_fleet, satellites: 6 },
+    }
+
     turns.add_all(auditor.audit(book, settings).1.backup_turns)
   }
 
@@ -91,7 +86,7 @@ test "the rules hold through every turn that a backup can take" {
 test "on a rough network, cancellations both work and fail, and every cell is delivered" {
   var reassigned = 0, taken_in_spite = 0
   for seed in 0..20 {
-    (world, auditor) = audit(campaign(50, rough, seed, 150))
+    (world, auditor) = audit(small_campaign(50, rough_faults, seed, 150))
     expect world.desk.ledger.is_complete()
     reassigned += auditor.reassigned
     taken_in_spite += auditor.taken_in_spite_of_canceling
@@ -125,7 +120,7 @@ test "with no cloud or faults, a small plot's cell is missed only if no pass cou
   plot.orders[0].gets_backups = each(false, true)
   for seed in 0..10 {
     var world = Simulation(plot, Campaign {
-      ..campaign(0, Faults {}, seed, hours),
+      ..small_campaign(0, Faults {}, seed, hours),
       fleet: Fleet { satellites, contact_period: contact_every * hour, contact_length },
       patience: patience * hour,
     })
@@ -142,22 +137,22 @@ test "with no cloud or faults, a small plot's cell is missed only if no pass cou
 
 test "nothing is delivered through solid cloud or a dead network" {
   (clouds, loss) = each((100, 0), (0, 100))
-  (world, _) = audit(campaign(clouds, Faults { loss }, 1, 30))
+  (world, _) = audit(small_campaign(clouds, Faults { loss }, 1, 30))
   expect world.desk.ledger.delivered.is_empty()
 }
 
 test "in the end, a satellite has a receipt for each report but its latest" {
-  (world, _) = audit(campaign(50, Faults {}, 1, 30))
+  (world, _) = audit(small_campaign(50, Faults {}, 1, 30))
   var satellites = copy world.satellites
   for edit satellite in satellites {
     for report in satellite.reports() {
-      expect world.desk.timetable.passes[report.pass].at > world.now - fleet.contact_period
+      expect world.desk.timetable.passes[report.pass].at > world.now - small_fleet.contact_period
     }
   }
 }
 
 test "every reported look at an ordered cell is tallied once" {
-  (world, auditor) = audit(campaign(50, rough, each(0..5), 40))
+  (world, auditor) = audit(small_campaign(50, rough_faults, each(0..5), 40))
   var clear = 0, all = 0
   for pass, picture in auditor.taken {
     if world.desk.bookings[pass].stage is not :reported { continue }
@@ -171,7 +166,7 @@ test "every reported look at an ordered cell is tallied once" {
 }
 
 test "a sound network loses nothing between the nodes" {
-  var world = Simulation(orders.parse(farms), campaign(50, Faults {}, each(0..5), 60))
+  var world = Simulation(orders.parse(mixed_values), small_campaign(50, Faults {}, each(0..5), 60))
   var commands_heard = 0, replies_heard = 0
   while not world.is_over() {
     events = world.step()
@@ -190,21 +185,23 @@ test "a sound network loses nothing between the nodes" {
 
 test "a world is made to its campaign's settings, and reaches all of the map" {
   tall = orders.parse("order a 1 9 A\nmap\n" + "aaaaa\n".repeat(40))
-  world = Simulation(tall, campaign(35, rough, 1, 20))
+  world = Simulation(tall, small_campaign(35, rough_faults, 1, 20))
   expect world.desk.patience == hour and world.desk.timetable.end == 20 * hour
   expect world.sky.cover == 35 and world.satellites.size == 3
   passes = world.desk.timetable.passes
   expect passes.all(pass => pass.reach.rows == 40)
     and passes.map(pass => pass.reach.east).max() == 5
   for link in world.links {
-    expect link.faults == rough and link.contacts.period == 3 * hour and link.contacts.length == 4
+    expect link.faults == rough_faults
+      and link.contacts.period == 3 * hour
+      and link.contacts.length == 4
   }
 }
 
 test "each satellite's contacts fail by themselves" {
   always = Fleet { satellites: 2, contact_period: 1, contact_length: 1 }
-  settings = Campaign { ..campaign(0, Faults { outages: 50 }, 1, 1), fleet: always }
-  links = Simulation(orders.parse(farms), settings).links
+  settings = Campaign { ..small_campaign(0, Faults { outages: 50 }, 1, 1), fleet: always }
+  links = Simulation(orders.parse(mixed_values), settings).links
   is_same = List.filled_by(1000, now => links[0].fate_at(now) == links[1].fate_at(now))
   expect 450 < is_same.count(same => same) < 550
 }

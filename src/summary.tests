@@ -1,11 +1,10 @@
 import ./auditor { Auditor, audit }
+import ./fixtures { rough_faults, small_campaign }
 import ./grid { Cell, Picture, Reach, Strip }
 import ./link { Faults }
 import ./messages { Downlink, PassId, Uplink }
-import ./minutes { hour }
 import ./orders { Book }
-import ./simulation { Campaign, Climate }
-import ./timetable { Contacts, Fleet, Pass, Timetable }
+import ./timetable { Contacts, Pass, Timetable }
 
 // Returns a desk that has heard, at this time, of a picture of a plot that's due at 2h00.
 fn one_cell_confirmed(time: Int) -> Planner {
@@ -139,24 +138,13 @@ fn words_of(text: Str) -> Text { text.words().list().join(" ") }
 
 const mixed_rows = "aaa.bbbbaa\nbaaa.bb.ab\n".repeat(4)
 
-fn rough_campaign(seed: Int) -> Campaign {
-  faults = Faults { loss: 30, outages: 20, late: 40, echoes: 30, max_delay: 8 * hour }
-  Campaign {
-    fleet: Fleet { satellites: 3, contact_period: 3 * hour, contact_length: 4 },
-    climate: Climate { clouds: 50, faults },
-    patience: hour,
-    end: 40 * hour,
-    seed,
-  }
-}
-
 test "the closing account of a rough campaign is what the auditor saw" {
   (due, letters) = each((9, ""), (40, "b"))
   var book = orders.parse("order a 5 9 A\norder b 1 {due} B\nmap\n{mixed_rows}")
   book.back_up(letters)
   var lines_used = Set<Int>(), looks_seen = Set<Look>(), backups_delivered = 0
   for seed in 0..20 {
-    (world, seen) = audit(book, rough_campaign(seed))
+    (world, seen) = audit(book, small_campaign(50, rough_faults, seed, 40))
     work = effort_seen_by(seen, book)
     counts = passes_seen_by(seen, world.desk.timetable.passes.size)
     expect effort.tally(world.desk) == work
@@ -206,7 +194,7 @@ test "the bill of a rough campaign is what the auditor saw, with each delivered 
   book.back_up(each("", "ab"))
   var all_lines = List<Text>()
   for seed in 0..20 {
-    (world, seen) = audit(book, rough_campaign(seed))
+    (world, seen) = audit(book, small_campaign(50, rough_faults, seed, 40))
     worth = seen.confirmed.keys().sum(cell => Int(book.orders[book.owners[cell]].value))
     lines = bill_seen_by(seen, book, world.desk.timetable)
     expect words_of(deliveries(world.desk)) == words_of("""
