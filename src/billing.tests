@@ -1,6 +1,7 @@
-import ./grid { Picture, Reach, Strip }
+import ./fixtures { desk_for }
+import ./grid { Picture, Strip }
 import ./messages { Downlink }
-import ./timetable { Contacts, Pass, Timetable }
+import ./timetable { Contacts }
 import ./orders
 
 fn cells_at(columns: [Int]) -> List<Cell> { columns.map(column => Cell { column, row: 0 }) }
@@ -16,11 +17,9 @@ fn delivery(confirmed_at: Minute, pass: PassId, order: Size, columns: [Int]) -> 
 
 // The first order comes after the second, both in the alphabet and on the map.
 fn three_passes() -> Planner {
-  reach = Reach { west: 0, east: 5, rows: 1, swath: 5, max_length: 1 }
-  passes = List.filled_by(3, pass => Pass { satellite: 0, at: 10 * pass, reach })
   contacts = [Contacts { first: 0, period: 10, length: 10 }]
   book = orders.parse("order w 3 9 W\norder b 5 9 B\nmap\nbb.ww")
-  Planner(book, Timetable { passes, contacts, end: 200 }, 0)
+  desk_for(book, end: 200, passes: [0, 10, 20], contacts: contacts, swath: 5)
 }
 
 test "a picture is listed for each order with a clear cell in it, as the orders were given" {

@@ -1,15 +1,14 @@
-import ./grid { Picture, Reach, Strip }
+import ./fixtures { desk_for }
+import ./grid { Picture, Strip }
 import ./messages { Downlink, PassId }
-import ./timetable { Contacts, Pass, Timetable }
+import ./timetable { Contacts }
 
 // Three passes, at minutes 10, 20 and 30, are booked for the first three columns. The first has
 // reported at minute `reported_at`, with its bottom cell under cloud.
 fn desk_after_report(reported_at: Minute) -> Planner {
   book = orders.parse("order a 9 1 Apples\norder b 1 2 Beans\nmap\nabbb.\nbbbb.")
-  reach = Reach { west: 0, east: 5, rows: 2, swath: 1, max_length: 2 }
-  passes = [10, 20, 30].map(at => Pass { satellite: 0, at, reach })
-  contacts = Contacts { first: 0, period: 100, length: 1 }
-  var desk = Planner(book, Timetable { passes, contacts: [contacts], end: 200 }, 50)
+  contacts = [Contacts { first: 0, period: 100, length: 1 }]
+  var desk = desk_for(book, end: 200, passes: [10, 20, 30], contacts: contacts, patience: 50)
   _ = desk.contact(0, 0)
   strip = Strip { west: 0, east: 1, north: 0, south: 2 }
   picture = Picture { strip, clear: [Cell { column: 0, row: 0 }] }
@@ -40,11 +39,9 @@ test "an accepted strip is booked until its pass has flown, and is then unconfir
 }
 
 test "a cloudy cell that's passed on is booked, and a canceled strip's cells are waiting" {
-  reach = Reach { west: 0, east: 2, rows: 1, swath: 1, max_length: 1 }
-  passes = List.filled_by(2, satellite => Pass { satellite, at: 10 + 40 * satellite, reach })
   contacts = List.filled(2, Contacts { first: 0, period: 100, length: 100 })
   book = orders.parse("order a 9 1 Apples\norder b 1 2 Beans\nmap\nab")
-  var desk = Planner(book, Timetable { passes, contacts, end: 200 }, 0)
+  var desk = desk_for(book, end: 200, passes: [10, 50], contacts: contacts)
   _ = desk.contact(0, 0)
   _ = desk.contact(1, 0)
   expect coverage_map(desk, 1) == "  ++\n"
@@ -68,7 +65,7 @@ test "an order is on time until the end of the minute that it's due" {
 
 test "an order that isn't due until after the campaign is left unfinished" {
   book = orders.parse("order a 1 9 A\nmap\na")
-  desk = Planner(book, Timetable { passes: [], contacts: [], end: 60 }, 0)
+  desk = desk_for(book, end: 60)
   expect standing(desk, 0, 59, outlook) == "on track (done by 1h00 in 4/4)"
   expect standing(desk, 0, 60, outlook) == "UNFINISHED"
 }
@@ -76,14 +73,14 @@ test "an order that isn't due until after the campaign is left unfinished" {
 test "a forecast names the campaign's end only for an order that's due after it" {
   (end, goal) = each((480, "done by 8h00"), (540, "on time"), (600, "on time"))
   book = orders.parse("order a 1 9 A\norder b 1 9 B\nmap\nab")
-  desk = Planner(book, Timetable { passes: [], contacts: [], end }, 0)
+  desk = desk_for(book, end)
   expect standing(desk, 0, 0, outlook) == "on track ({goal} in 4/4)"
   expect standing(desk, 1, 0, outlook) == "ENDANGERED ({goal} in 1/4)"
 }
 
 test "each order is given its own forecast" {
   book = orders.parse("order a 1 9 A\norder b 1 9 B\norder c 1 9 C\norder d 1 9 D\nmap\nabcd")
-  desk = Planner(book, Timetable { passes: [], contacts: [], end: 600 }, 0)
+  desk = desk_for(book, end: 600)
   rows = order_table(desk, 0, Forecast { rehearsals: 8, on_time: [8, 1, 7, 6] }).lines()
   expect rows[1..].map(row => "{row.cut_text("9h00  ").1 else row}") == [
     "on track (on time in 8/8)",
@@ -107,10 +104,9 @@ test "the legend has the mark of a backup only if some order gets them" {
 fn desk_with_backup(booked: PassId) -> Planner {
   var book = orders.parse("order a 1 9 A\norder b 1 9 B\nmap\naa.b")
   book.back_up("a")
-  reach = Reach { west: 0, east: 4, rows: 1, swath: 4, max_length: 1 }
-  passes = List.filled_by(3, satellite => Pass { satellite, at: 10 * (satellite + 1), reach })
   contacts = List.filled(3, Contacts { first: 0, period: 100, length: 100 })
-  var desk = Planner(book, Timetable { passes, contacts, end: 200 }, 50)
+  var desk =
+    desk_for(book, end: 200, passes: [10, 20, 30], contacts: contacts, patience: 50, swath: 4)
   for satellite in [booked, 1] { _ = desk.contact(satellite, 0) }
   desk
 }

@@ -1,6 +1,7 @@
-import ./grid { Picture, Reach, Strip }
+import ./fixtures { desk_for }
+import ./grid { Picture, Strip }
 import ./messages { Downlink }
-import ./timetable { Contacts, Pass, Timetable }
+import ./timetable { Contacts }
 import ./orders
 
 const whole = Strip { west: 0, east: 1, north: 0, south: 3 }
@@ -12,12 +13,10 @@ fn report(pass: Size, clear_rows: [Int]) -> Downlink {
 
 // Two satellites fly over three cells, at minutes 10 and 100.
 fn two_passes(backups: Str = "") -> Planner {
-  reach = Reach { west: 0, east: 1, rows: 3, swath: 1, max_length: 3 }
-  passes = [Pass { satellite: 0, at: 10, reach }, Pass { satellite: 1, at: 100, reach }]
   contacts = List.filled(2, Contacts { first: 0, period: 100, length: 100 })
   var book = orders.parse("order a 1 9 A\nmap\na\na\na")
   book.back_up(backups)
-  Planner(book, Timetable { passes, contacts, end: 200 }, 0)
+  desk_for(book, end: 200, passes: [10, 100], contacts: contacts)
 }
 
 test "a duplicate is put down to what the desk knew when it cut the strip" {

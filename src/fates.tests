@@ -1,20 +1,15 @@
-import ./grid { Reach }
+import ./fixtures { desk_for }
 import ./messages { Downlink }
 import ./orders
 import ./simulation { Climate, Simulation }
-import ./timetable { Contacts, Pass, Timetable }
+import ./timetable { Contacts }
 
 // One satellite is in contact for three minutes from minutes 0 and 20. Its first pass is flown with
 // no strip, and each of the others gets one in the first contact.
 fn new_desk(first: Minute = 0) -> Planner {
-  reach = Reach { west: 0, east: 1, rows: 2, swath: 1, max_length: 1 }
-  schedule = Timetable {
-    passes: [0, 10, 30].map(at => Pass { satellite: 0, at, reach }),
-    contacts: [Contacts { first, period: 20, length: 3 }],
-    end: 99,
-  }
-
-  Planner(orders.parse("order a 1 1 A\nmap\na\na"), schedule, 60)
+  book = orders.parse("order a 1 1 A\nmap\na\na")
+  contacts = [Contacts { first, period: 20, length: 3 }]
+  desk_for(book, end: 99, passes: [0, 10, 30], contacts: contacts, patience: 60, max_length: 1)
 }
 
 // Names how the contact at this minute went, and whether its delay was more than ten minutes.

@@ -1,9 +1,12 @@
 // The campaigns, desks and pictures that the tests of several modules are set up with.
 import ./chance { Percent }
+import ./grid { Reach }
 import ./link { Faults }
-import ./minutes { hour }
+import ./minutes { Minute, hour }
+import ./orders { Book }
+import ./planner { Planner }
 import ./simulation { Campaign, Climate }
-import ./timetable { Fleet }
+import ./timetable { Contacts, Fleet, Pass, Timetable }
 
 // As the options have them by default.
 pub const usual_faults = Faults { loss: 20, outages: 10, late: 25, echoes: 5, max_delay: 10 * hour }
@@ -33,4 +36,25 @@ pub data AnyFaults {
 
 pub fn AnyFaults.faults(self) -> Faults {
   Faults { loss: @loss, outages: @outages, late: @late, echoes: @echoes, max_delay: @max_delay }
+}
+
+// Returns a desk with a pass at each of these minutes, and a satellite for each of the contacts.
+// The satellites take the passes in turn. Each pass can aim anywhere on the map, and its strip can
+// be as long as the map unless `max_length` is given.
+pub fn desk_for(
+  book: Book,
+  end: Minute,
+  passes: [Minute] = [],
+  contacts: [Contacts] = [],
+  patience: Minute = 0,
+  swath: Size = 1,
+  max_length: Size? = none,
+) -> Planner {
+  rows = book.rows
+  reach = Reach { west: 0, east: book.columns, rows, swath, max_length: max_length else rows }
+  flights = List.filled_by(passes.size, id => {
+    Pass { satellite: id % contacts.size, at: passes[id], reach }
+  })
+
+  Planner(book, Timetable { passes: flights, contacts, end }, patience)
 }

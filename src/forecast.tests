@@ -1,11 +1,11 @@
-import ./fixtures { AnyFaults, FewMinutes, FewSatellites, calm, usual_faults }
-import ./grid { Cell, Reach }
+import ./fixtures { AnyFaults, FewMinutes, FewSatellites, calm, desk_for, usual_faults }
+import ./grid { Cell }
 import ./link { Faults }
 import ./messages { Downlink }
 import ./minutes { hour }
 import ./orders
 import ./simulation { Campaign }
-import ./timetable { Contacts, Fleet, Pass, Timetable }
+import ./timetable { Contacts, Fleet }
 
 const mixed_deadlines = """
   order a 1 0 Impossible
@@ -45,14 +45,8 @@ test "an impossible order is always missed, and an easy one only under solid clo
 // One pass, at minute 30, can picture an order that's due at minute 60. Its satellite is in contact
 // at minute 0, and again at `reports_at`.
 fn one_chance(reports_at: Minute, end: Minute) -> Planner {
-  reach = Reach { west: 0, east: 1, rows: 1, swath: 1, max_length: 1 }
-  schedule = Timetable {
-    passes: [Pass { satellite: 0, at: 30, reach }],
-    contacts: [Contacts { first: 0, period: reports_at, length: 1 }],
-    end,
-  }
-
-  Planner(orders.parse("order a 1 1 A\nmap\na"), schedule, 0)
+  contacts = [Contacts { first: 0, period: reports_at, length: 1 }]
+  desk_for(orders.parse("order a 1 1 A\nmap\na"), end, passes: [30], contacts: contacts)
 }
 
 test "a rehearsal counts a report in the minute that it's due, but none after the campaign" {

@@ -1,21 +1,20 @@
-import ./grid { Picture, Reach }
+import ./fixtures { desk_for }
+import ./grid { Picture }
 import ./messages { Command, Reply }
-import ./timetable { Contacts, Pass }
+import ./timetable { Contacts }
 
-// Each of three satellites has one pass, which can picture one whole column.
-fn farms(cheap_value: Int) -> Book {
+fn dear_and_cheap(cheap_value: Int) -> Book {
   orders.parse("order a 6 9 Dear\norder b {cheap_value} 9 Cheap\nmap\nab\nab\nab")
 }
 
 const dear = Strip { west: 0, east: 1, north: 0, south: 3 }
 const cheap = Strip { west: 1, east: 2, north: 0, south: 3 }
 
-// The passes are at minutes 100, 200 and 300, and the desk waits 50 minutes for a report.
+// Each of three satellites has one pass, which can picture one whole column.
 fn new_desk(cheap_value: Int = 1) -> Planner {
-  reach = Reach { west: 0, east: 2, rows: 3, swath: 1, max_length: 3 }
-  passes = List.filled_by(3, satellite => Pass { satellite, at: 100 * (satellite + 1), reach })
   contacts = List.filled(3, Contacts { first: 0, period: 150, length: 60 })
-  Planner(farms(cheap_value), Timetable { passes, contacts, end: 400 }, 50)
+  book = dear_and_cheap(cheap_value)
+  desk_for(book, end: 400, passes: [100, 200, 300], contacts: contacts, patience: 50)
 }
 
 fn Planner.commands(edit self, satellite: Size, now: Minute) -> List<Command> {
@@ -135,10 +134,8 @@ test "a pass is sent its commands, however often it has been given new work" {
 // Either can picture the whole map, where the north is due at minute 120 and the south at 180.
 fn rival_passes(reports_at: [Minute], end: Minute = 400) -> Planner {
   book = orders.parse("order a 1 2 North\norder b 1 3 South\nmap\na\nb")
-  reach = Reach { west: 0, east: 1, rows: 2, swath: 1, max_length: 2 }
-  passes = [Pass { satellite: 0, at: 10, reach }, Pass { satellite: 1, at: 100, reach }]
   contacts = reports_at.map(period => Contacts { first: 0, period, length: 1 })
-  Planner(book, Timetable { passes, contacts, end }, 400)
+  desk_for(book, end, passes: [10, 100], contacts: contacts, patience: 400)
 }
 
 const whole = Strip { west: 0, east: 1, north: 0, south: 2 }
@@ -194,14 +191,12 @@ test "a pass that flies in a minute of contact can report in that minute" {
 // Five satellites each have one pass, at minutes 100 to 500, which can picture one whole column.
 // They're in contact for the first 60 of every 300 minutes, and the dear order is due when given.
 fn desk_with_backups(letters: Str, dear_due: Minute = 900) -> Planner {
-  var book = farms(1)
+  var book = dear_and_cheap(1)
   book.orders[0].due = dear_due
   book.orders[1].due = 900
   for edit order in book.orders { order.gets_backups = letters.has(order.letter) }
-  reach = Reach { west: 0, east: 2, rows: 3, swath: 1, max_length: 3 }
-  passes = List.filled_by(5, satellite => Pass { satellite, at: 100 * (satellite + 1), reach })
   contacts = List.filled(5, Contacts { first: 0, period: 300, length: 60 })
-  Planner(book, Timetable { passes, contacts, end: 1000 }, 50)
+  desk_for(book, end: 1000, passes: [100, 200, 300, 400, 500], contacts: contacts, patience: 50)
 }
 
 // Reviews the passes in this order, and returns how each is then booked.

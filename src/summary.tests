@@ -1,19 +1,21 @@
 import ./auditor { Auditor, audit }
-import ./fixtures { rough_faults, small_campaign }
-import ./grid { Cell, Picture, Reach, Strip }
+import ./fixtures { desk_for, rough_faults, small_campaign }
+import ./grid { Cell, Picture, Strip }
 import ./link { Faults }
 import ./messages { Downlink, PassId, Uplink }
 import ./orders { Book }
-import ./timetable { Contacts, Pass, Timetable }
+import ./timetable { Contacts, Timetable }
 
 // Returns a desk that has heard, at this time, of a picture of a plot that's due at 2h00.
 fn one_cell_confirmed(time: Int) -> Planner {
-  reach = Reach { west: 0, east: 1, rows: 1, swath: 1, max_length: 1 }
-  passes = [Pass { satellite: 0, at: 65, reach }]
   contacts = [Contacts { first: 0, period: 10, length: 10 }]
   book = orders.parse("order p 1234567 2 Plot\nmap\np")
-  var desk = Planner(book, Timetable { passes, contacts, end: 200 }, 0)
-  picture = Picture { strip: reach.band(), clear: [Cell { column: 0, row: 0 }] }
+  var desk = desk_for(book, end: 200, passes: [65], contacts: contacts)
+  picture = Picture {
+    strip: Strip { west: 0, east: 1, north: 0, south: 1 },
+    clear: [Cell { column: 0, row: 0 }],
+  }
+
   desk.receive(Downlink { pass: 0, reply: :report(picture) }, time)
   desk
 }
@@ -30,7 +32,7 @@ test "a delivery is late from the minute after it's due, and is worth the same" 
 
 test "the map gives each cell's number of clear looks" {
   book = orders.parse("order a 1 9 A\nmap\naaaaaaaaaaaa.")
-  desk = Planner(book, Timetable { passes: [], contacts: [], end: 0 }, 0)
+  desk = desk_for(book, end: 0)
   var work = Effort {
     looks: Map.of_pairs([
       (Look.first_clear, 11),
