@@ -1,5 +1,5 @@
-import ./fixtures { desk_for }
-import ./grid { Picture, Strip }
+import ./fixtures { desk_for, report_of }
+import ./grid { Strip }
 import ./messages { Downlink, PassId }
 import ./timetable { Contacts }
 
@@ -11,8 +11,7 @@ fn desk_after_report(reported_at: Minute) -> Planner {
   var desk = desk_for(book, end: 200, passes: [10, 20, 30], contacts: contacts, patience: 50)
   _ = desk.contact(0, 0)
   strip = Strip { west: 0, east: 1, north: 0, south: 2 }
-  picture = Picture { strip, clear: [Cell { column: 0, row: 0 }] }
-  desk.receive(Downlink { pass: 0, reply: :report(picture) }, reported_at)
+  desk.receive(report_of(0, strip, clear: [0]), reported_at)
   desk
 }
 
@@ -46,8 +45,7 @@ test "a cloudy cell that's passed on is booked, and a canceled strip's cells are
   _ = desk.contact(1, 0)
   expect coverage_map(desk, 1) == "  ++\n"
 
-  picture = Picture { strip: Strip { west: 0, east: 1, north: 0, south: 1 }, clear: [] }
-  desk.receive(Downlink { pass: 0, reply: :report(picture) }, 20)
+  desk.receive(report_of(0, Strip { west: 0, east: 1, north: 0, south: 1 }, clear: []), 20)
   _ = desk.contact(1, 20)
   expect coverage_map(desk, 21) == "  ~b\n"
 
@@ -122,8 +120,7 @@ test "a backup isn't shown on a delivered cell, or once it's ordinary or being c
   (reviews, row) = each(([2, 2], "##.&"), ([1, 2], "##.+"), ([2, 1], "##.+"))
   var desk = desk_with_backup(0)
   strip = Strip { west: 0, east: 4, north: 0, south: 1 }
-  picture = Picture { strip, clear: strip.cells()[..2] }
-  desk.receive(Downlink { pass: 0, reply: :report(picture) }, 10)
+  desk.receive(report_of(0, strip, clear: [0, 1]), 10)
   for satellite in reviews { _ = desk.contact(satellite, 11) }
   expect (desk.bookings[1].stage is :canceling(_)) == (reviews == [2, 1])
   expect coverage_map(desk, 12) == "  {row}\n"

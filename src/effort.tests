@@ -1,15 +1,9 @@
-import ./fixtures { desk_for }
-import ./grid { Picture, Strip }
-import ./messages { Downlink }
+import ./fixtures { desk_for, report_of }
+import ./grid { Strip }
 import ./timetable { Contacts }
 import ./orders
 
 const whole = Strip { west: 0, east: 1, north: 0, south: 3 }
-
-fn report(pass: Size, clear_rows: [Int]) -> Downlink {
-  clear = clear_rows.map(row => Cell { column: 0, row })
-  Downlink { pass, reply: :report(Picture { strip: whole, clear }) }
-}
 
 // Two satellites fly over three cells, at minutes 10 and 100.
 fn two_passes(backups: Str = "") -> Planner {
@@ -24,9 +18,9 @@ test "a duplicate is put down to what the desk knew when it cut the strip" {
     each((9, Look.not_yet_flown), (10, :unconfirmed), (49, :unconfirmed), (50, :confirmed))
   var desk = two_passes()
   if cut_at < 50 { _ = desk.contact(1, cut_at) }
-  desk.receive(report(0, [1]), 50)
+  desk.receive(report_of(0, whole, clear: [1]), 50)
   if cut_at >= 50 { _ = desk.contact(1, cut_at) }
-  desk.receive(report(1, [0, 1]), 110)
+  desk.receive(report_of(1, whole, clear: [0, 1]), 110)
   effort = tally(desk)
   expect effort.looks == Map.of_pairs([(Look.first_clear, 2), (:cloudy, 3), (cause, 1)])
   expect effort.duplicates() == 1 and effort.clear_looks[Cell { column: 0, row: 1 }] == 2
@@ -35,7 +29,7 @@ test "a duplicate is put down to what the desk knew when it cut the strip" {
 test "the later picture is the duplicate, even if it's reported first, and a repeat is none" {
   var desk = two_passes()
   _ = desk.contact(1, 20)
-  for message in [report(1, [0]), report(0, [0]), report(0, [0])] { desk.receive(message, 110) }
+  for pass in [1, 0, 0] { desk.receive(report_of(pass, whole, clear: [0]), 110) }
   expect tally(desk).looks == Map.of_pairs([(Look.first_clear, 1), (:cloudy, 4), (:unconfirmed, 1)])
 }
 
@@ -49,7 +43,8 @@ test "a backup delivers the cells that it reports first, even in the same minute
   (passes, delivered) = each(([0, 1, 1], 1), ([1, 1, 0], 2))
   var desk = booked_and_backed_up()
   for pass in passes {
-    desk.receive(report(pass, if pass == 0 { [0, 2] } else { [0, 1] }), 110)
+    clear = if pass == 0 { [0, 2] } else { [0, 1] }
+    desk.receive(report_of(pass, whole, clear), 110)
   }
 
   expect tally(desk).backups == Backups { pictures: 1, delivered, duplicates: 1 }
@@ -62,9 +57,9 @@ test "a backup that's being canceled still counts, and one that has become ordin
   )
 
   var desk = booked_and_backed_up()
-  desk.receive(report(0, clear), 50)
+  desk.receive(report_of(0, whole, clear), 50)
   _ = desk.contact(1, 50)
   expect (desk.bookings[1].stage is :canceling(_)) == (clear.size == 3)
-  desk.receive(report(1, [0, 1, 2]), 110)
+  desk.receive(report_of(1, whole, clear: [0, 1, 2]), 110)
   expect tally(desk).backups == backups
 }

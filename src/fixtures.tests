@@ -1,7 +1,8 @@
 // The campaigns, desks and pictures that the tests of several modules are set up with.
 import ./chance { Percent }
-import ./grid { Reach }
+import ./grid { Picture, Reach, Strip }
 import ./link { Faults }
+import ./messages { Downlink, PassId }
 import ./minutes { Minute, hour }
 import ./orders { Book }
 import ./planner { Planner }
@@ -57,4 +58,14 @@ pub fn desk_for(
   })
 
   Planner(book, Timetable { passes: flights, contacts, end }, patience)
+}
+
+// `clear` gives positions among the strip's cells, which are counted from 0 in reading order.
+pub fn picture_of(strip: Strip, clear: [Int]) -> Picture {
+  cells = strip.cells()
+  Picture { strip, clear: clear.map(position => cells[position]) }
+}
+
+pub fn report_of(pass: PassId, strip: Strip, clear: [Int]) -> Downlink {
+  Downlink { pass, reply: :report(picture_of(strip, clear)) }
 }

@@ -1,9 +1,7 @@
+import ./fixtures { picture_of }
 import ./grid { Strip }
 
-fn clear_at(columns: [Int]) -> Picture {
-  strip = Strip { west: 0, east: 4, north: 0, south: 1 }
-  Picture { strip, clear: columns.map(column => Cell { column, row: 0 }) }
-}
+const whole = Strip { west: 0, east: 4, north: 0, south: 1 }
 
 fn two_orders() -> Ledger {
   Ledger(orders.parse("order a 1 9 A\norder b 1 9 B\nmap\naa.b"))
@@ -11,7 +9,7 @@ fn two_orders() -> Ledger {
 
 test "cloudy and unordered cells aren't delivered" {
   var ledger = two_orders()
-  ledger.confirm(clear_at([0, 2]), 10)
+  ledger.confirm(picture_of(whole, clear: [0, 2]), 10)
   expect ledger.delivered.keys() == [Cell { column: 0, row: 0 }]
   expect ledger.progress(0) == Progress { ordered: 2, delivered: 1, finished: none }
   expect ledger.progress(1) == Progress { ordered: 1, delivered: 0, finished: none }
@@ -19,10 +17,10 @@ test "cloudy and unordered cells aren't delivered" {
 
 test "a cell counts once, from when it was first confirmed" {
   var ledger = two_orders()
-  ledger.confirm(clear_at([0, 0]), 10)
-  ledger.confirm(clear_at([0, 1]), 20)
+  ledger.confirm(picture_of(whole, clear: [0, 0]), 10)
+  ledger.confirm(picture_of(whole, clear: [0, 1]), 20)
   expect not ledger.is_complete()
-  ledger.confirm(clear_at([0, 1, 3]), 30)
+  ledger.confirm(picture_of(whole, clear: [0, 1, 3]), 30)
   expect ledger.progress(0) == Progress { ordered: 2, delivered: 2, finished: 20 }
   expect ledger.is_complete()
 }

@@ -1,5 +1,4 @@
-import ./fixtures { desk_for }
-import ./grid { Picture }
+import ./fixtures { desk_for, report_of }
 import ./messages { Command, Reply }
 import ./timetable { Contacts }
 
@@ -25,8 +24,6 @@ fn Planner.hear(edit self, pass: PassId, reply: Reply, now: Minute) {
   @receive(Downlink { pass, reply }, now)
 }
 
-fn all_clear(strip: Strip) -> Reply { :report(Picture { strip, clear: strip.cells() }) }
-
 test "the order is divided among the passes, dearest strip first" {
   var desk = new_desk()
   expect desk.commands(0, 0) == [:capture(1, dear)]
@@ -50,7 +47,7 @@ test "a command is repeated until it's accepted, which delivers nothing" {
 test "the cloudy remainder is recut for another satellite" {
   var desk = new_desk()
   _ = desk.commands(0, 0)
-  desk.hear(0, :report(Picture { strip: dear, clear: [Cell { column: 0, row: 0 }] }), 150)
+  desk.receive(report_of(0, dear, clear: [0]), 150)
   expect desk.commands(1, 150) == [:capture(1, Strip { ..dear, north: 1 })]
 }
 
@@ -73,7 +70,7 @@ test "a repeated report counts once, and gets another receipt" {
   var desk = new_desk()
   _ = desk.commands(0, 0)
   for now in [150, 151] {
-    desk.hear(0, all_clear(dear), now)
+    desk.receive(report_of(0, dear, clear: [0, 1, 2]), now)
     expect not desk.commands(1, now).has(:receipt)
     expect desk.commands(0, now) == [:receipt] and desk.commands(0, now).is_empty()
     expect desk.ledger.delivered.values() == [150, 150, 150]
@@ -81,34 +78,33 @@ test "a repeated report counts once, and gets another receipt" {
 }
 
 // Pass 0's report is overdue, so pass 2 has been sent to the same strip. Then the report arrives,
-// with this many rows clear.
-fn after_late_report(clear_rows: Int, cheap_value: Int = 1) -> Planner {
+// with these rows clear.
+fn after_late_report(clear: [Int], cheap_value: Int = 1) -> Planner {
   var desk = new_desk(cheap_value)
   _ = desk.commands(0, 0)
   _ = desk.commands(2, 150)
   desk.hear(2, :accepted(1), 151)
-  clear = Strip { ..dear, south: clear_rows }.cells()
-  desk.hear(0, :report(Picture { strip: dear, clear }), 151)
+  desk.receive(report_of(0, dear, clear), 151)
   desk
 }
 
 test "a canceled pass gets new work only after the acknowledgment" {
-  var desk = after_late_report(3)
+  var desk = after_late_report(clear: [0, 1, 2])
   for now in 152..299 { expect desk.commands(2, now) == [:cancel(1)] }
   desk.hear(2, :canceled(1), 299)
   expect desk.commands(2, 299) == [:capture(2, cheap)]
 }
 
 test "a picture that's taken in spite of a cancellation still counts" {
-  var desk = after_late_report(3)
+  var desk = after_late_report(clear: [0, 1, 2])
   _ = desk.commands(1, 152)
   desk.bookings[1].cancel(152)
-  desk.hear(1, all_clear(cheap), 210)
+  desk.receive(report_of(1, cheap, clear: [0, 1, 2]), 210)
   expect desk.ledger.is_complete()
 }
 
 test "the cells of a strip that's being canceled are offered to other passes" {
-  var desk = after_late_report(0)
+  var desk = after_late_report(clear: [])
   desk.bookings[2].cancel(152)
   expect desk.commands(1, 152) == [:capture(1, dear)]
 }
@@ -116,7 +112,7 @@ test "the cells of a strip that's being canceled are offered to other passes" {
 test "a strip with some value left is given up only for twice as much, and in good time" {
   (cheap_value, now, is_canceled) =
     each((3, 152, false), (4, 152, true), (4, 208, true), (4, 209, false))
-  var desk = after_late_report(2, cheap_value)
+  var desk = after_late_report([0, 1], cheap_value)
   expect desk.commands(2, now).has(:cancel(1)) == is_canceled
 }
 
@@ -205,10 +201,6 @@ fn Planner.plan(edit self, passes: [PassId], now: Minute) -> List<(Kind, Strip)?
   passes.map(pass => @bookings[pass].wanted().map(strip => (@bookings[pass].kind, strip)))
 }
 
-fn cloudy_rows(strip: Strip, rows: Int) -> Reply {
-  :report(Picture { strip, clear: Strip { ..strip, north: rows }.cells() })
-}
-
 test "spare passes back up the named orders, dearest first and once each" {
   (letters, backups) = each(
     ("ab", [some(dear), some(cheap), none]),
@@ -240,7 +232,7 @@ test "a backup holds its cells against another until its pass, or for longer onc
 test "a backup doesn't keep an ordinary booking from a cloudy cell" {
   var desk = desk_with_backups("a")
   _ = desk.plan([0, 3, 4], 0)
-  desk.hear(0, cloudy_rows(dear, 3), 150)
+  desk.receive(report_of(0, dear, clear: []), 150)
   expect desk.plan([1, 4], 150) == [(:ordinary, dear), (:backup, dear)]
 }
 
@@ -248,7 +240,7 @@ test "a backup whose strip is outstanding again becomes ordinary, with no new co
   var desk = desk_with_backups("a")
   _ = desk.plan([0, 3, 4], 0)
   desk.hear(4, :accepted(1), 1)
-  desk.hear(0, cloudy_rows(dear, 1), 300)
+  desk.receive(report_of(0, dear, clear: [1, 2]), 300)
   expect desk.commands(4, 300).is_empty()
   booking = desk.bookings[4]
   expect booking.kind is :ordinary and booking.stage == :accepted(dear)
@@ -258,15 +250,15 @@ test "a backup whose strip is outstanding again becomes ordinary, with no new co
 test "a backup that becomes ordinary is judged at once by the usual rule" {
   var desk = desk_with_backups("b")
   _ = desk.plan([0, 1, 4], 0)
-  desk.hear(0, cloudy_rows(dear, 3), 300)
-  desk.hear(1, cloudy_rows(cheap, 3), 300)
+  desk.receive(report_of(0, dear, clear: []), 300)
+  desk.receive(report_of(1, cheap, clear: []), 300)
   expect desk.commands(4, 300) == [:cancel(1)] and desk.bookings[4].kind is :ordinary
 }
 
 test "a backup of delivered cells is canceled, and its pass waits for the acknowledgment" {
   var desk = desk_with_backups("ab")
   _ = desk.plan([0, 3, 4], 0)
-  desk.hear(0, all_clear(dear), 300)
+  desk.receive(report_of(0, dear, clear: [0, 1, 2]), 300)
   for now in 359..400 { expect desk.commands(4, now) == [:cancel(1)] }
   desk.hear(4, :canceled(1), 399)
   expect desk.plan([4], 399) == [(:backup, cheap)] and desk.bookings[4].revision == 2
@@ -276,7 +268,7 @@ test "a backup makes way for any outstanding value, if there's time to send that
   (now, command) = each((358, Command.cancel(1)), (359, :capture(1, dear)))
   var desk = desk_with_backups("a")
   _ = desk.plan([3, 0, 4], 0)
-  desk.hear(0, cloudy_rows(cheap, 1), 300)
+  desk.receive(report_of(0, cheap, clear: [1, 2]), 300)
   expect desk.commands(4, now) == [command] and desk.bookings[4].kind is :backup
 }
 
@@ -291,6 +283,6 @@ test "a backup that's being canceled stays a backup, and holds nothing" {
   _ = desk.plan([0, 3, 4], 0)
   desk.bookings[4].cancel(0)
   expect desk.plan([1], 0) == [(:backup, dear)]
-  desk.hear(0, cloudy_rows(dear, 3), 300)
+  desk.receive(report_of(0, dear, clear: []), 300)
   expect desk.commands(4, 300) == [:cancel(1)] and desk.bookings[4].kind is :backup
 }

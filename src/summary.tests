@@ -1,6 +1,6 @@
 import ./auditor { Auditor, audit }
-import ./fixtures { desk_for, rough_faults, small_campaign }
-import ./grid { Cell, Picture, Strip }
+import ./fixtures { desk_for, report_of, rough_faults, small_campaign }
+import ./grid { Cell, Strip }
 import ./link { Faults }
 import ./messages { Downlink, PassId, Uplink }
 import ./orders { Book }
@@ -11,12 +11,7 @@ fn one_cell_confirmed(time: Int) -> Planner {
   contacts = [Contacts { first: 0, period: 10, length: 10 }]
   book = orders.parse("order p 1234567 2 Plot\nmap\np")
   var desk = desk_for(book, end: 200, passes: [65], contacts: contacts)
-  picture = Picture {
-    strip: Strip { west: 0, east: 1, north: 0, south: 1 },
-    clear: [Cell { column: 0, row: 0 }],
-  }
-
-  desk.receive(Downlink { pass: 0, reply: :report(picture) }, time)
+  desk.receive(report_of(0, Strip { west: 0, east: 1, north: 0, south: 1 }, clear: [0]), time)
   desk
 }
 
