@@ -6,7 +6,7 @@ import ./messages { Downlink, PassId }
 import ./minutes { Minute, hour }
 import ./orders { Book }
 import ./planner { Planner }
-import ./simulation { Campaign, Climate }
+import ./simulation { Campaign, Climate, Simulation }
 import ./timetable { Contacts, Fleet, Pass, Timetable }
 
 // As the options have them by default.
@@ -19,6 +19,28 @@ pub const small_fleet = Fleet { satellites: 3, contact_period: 3 * hour, contact
 pub fn small_campaign(clouds: Percent, faults: Faults, seed: Int, hours: Int) -> Campaign {
   climate = Climate { clouds, faults }
   Campaign { fleet: small_fleet, climate, patience: hour, end: hours * hour, seed }
+}
+
+pub const mixed_deadlines = """
+  order a 1 0 Impossible
+  order b 3 20 Tight
+  order c 1 200 Easy
+  map
+  aa.bbbb..cc
+  a..bbbb.ccc
+  ...bb.b.cc.
+  """
+
+// Starts a campaign of 100 hours over those orders.
+pub fn start_world(climate: Climate, seed: Int) -> Simulation {
+  fleet = Fleet { satellites: 3, contact_period: 4 * hour, contact_length: 5 }
+  Simulation(orders.parse(mixed_deadlines), Campaign {
+    fleet,
+    climate,
+    patience: 4 * hour,
+    end: 100 * hour,
+    seed,
+  })
 }
 
 // These are for generated inputs.
@@ -58,6 +80,13 @@ pub fn desk_for(
   })
 
   Planner(book, Timetable { passes: flights, contacts, end }, patience)
+}
+
+// One pass, at minute 30, can picture an order that's due at minute 60. Its satellite is in contact
+// at minute 0, and again at `reports_at`.
+pub fn one_chance(reports_at: Minute, end: Minute) -> Planner {
+  contacts = [Contacts { first: 0, period: reports_at, length: 1 }]
+  desk_for(orders.parse("order a 1 1 A\nmap\na"), end, passes: [30], contacts: contacts)
 }
 
 // `clear` gives positions among the strip's cells, which are counted from 0 in reading order.
