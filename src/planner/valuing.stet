@@ -1,0 +1,97 @@
+// What each cell is worth to a pass, given the deliveries and the other passes' bookings.
+part of planner
+
+data Hold { pass: PassId, strip: Strip }
+
+// Returns the strip that this pass may keep other passes away from. A request that's still
+// unacknowledged when its pass comes was probably lost, so the desk doesn't wait for its report.
+fn Planner.held_by(self, pass: PassId, now: Minute) -> Strip? {
+  flies_at = @timetable.passes[pass].at
+  match @bookings[pass].stage {
+    :requested(strip) if now < flies_at => strip
+    :accepted(strip) if now < flies_at + @patience => strip
+    :free | :requested(_) | :accepted(_) | :canceling(_) | :reported => none
+  }
+}
+
+fn Planner.held_by_others(self, kind: Kind, pass: PassId, now: Minute) -> List<Hold> {
+  claim every cell: Cell, other: Int {
+    if @timetable.passes[pass].reach.band().has(cell) {
+      result.any(hold => hold.pass == other and hold.strip.has(cell))
+        == (other != pass and @situation(now).counts_on(kind, other, cell))
+    }
+  }
+
+  band = @timetable.passes[pass].reach.band()
+  var holds = List<Hold>()
+  for other in @in_hand {
+    invariant every cell: Cell, seen: Int {
+      if band.has(cell) {
+        holds.any(hold => hold.pass == seen and hold.strip.has(cell))
+          == (seen != pass and not _rest.has(seen) and @situation(now).counts_on(kind, seen, cell))
+      }
+    }
+
+    if other == pass or @bookings[other].kind != kind { continue }
+    if @held_by(other, now) is some(strip) and strip.shares_columns(band) {
+      holds.push(Hold { pass: other, strip })
+    }
+  }
+
+  holds
+}
+
+// A booking that would report too late for the cell's order gives way to a pass that's in time, and
+// one that can't report at all gives way to a pass that can.
+fn Planner.keeps_away(self, hold: Hold, pass: PassId, cell: Cell, due: Minute) -> Bool {
+  hold.strip.has(cell)
+    and (@timetable.is_in_time(hold.pass, due) or not @timetable.is_in_time(pass, due))
+    and (@timetable.can_report(hold.pass) or not @timetable.can_report(pass))
+}
+
+fn Planner.may_back_up(self, pass: PassId, order: Order) -> Bool {
+  order.gets_backups and @timetable.is_in_time(pass, order.due)
+}
+
+// Returns what each cell within the pass's reach is worth to a booking of this kind: its
+// outstanding value or its backup value. Only bookings of the same kind hold it.
+fn Planner.worth(self, kind: Kind, pass: PassId, now: Minute) -> Worth {
+  claim @situation(now).is_listed_in(kind, pass, result)
+
+  band = @timetable.passes[pass].reach.band()
+
+  // The rest takes longer the larger the map, and a campaign may run on long after its work is
+  // done.
+  if @ledger.is_complete() { return Worth() }
+
+  holds = @held_by_others(kind, pass, now)
+  var worth = Worth()
+  cells = band.cells()
+  for at, cell in cells {
+    invariant every seen: Cell {
+      (worth.get(seen) else 0)
+        == if cells[..at].has(seen) { @situation(now).cell_value(kind, pass, seen) } else { 0 }
+    }
+
+    order = @ledger.book.order_at(cell) else continue
+    if @ledger.delivered.has(cell) { continue }
+    if kind is :backup and not @may_back_up(pass, order) { continue }
+    if holds.any(hold => @keeps_away(hold, pass, cell, order.due)) { continue }
+    worth[cell] = order.value
+  }
+
+  worth
+}
+
+// Returns none if no strip within the pass's reach is worth anything.
+fn Planner.best_strip(self, kind: Kind, pass: PassId, now: Minute) -> Strip? {
+  worth = @worth(kind, pass, now)
+  proof strips_agree(@situation(now), kind, pass, worth)
+  best_cut(worth, @timetable.passes[pass].reach)?.strip
+}
+
+fn Planner.has_value(self, kind: Kind, pass: PassId, strip: Strip, now: Minute) -> Bool {
+  worth = @worth(kind, pass, now)
+  proof strips_agree(@situation(now), kind, pass, worth)
+  add_up(worth, strip) > 0
+}
