@@ -47,17 +47,14 @@ pub fn Timetable.first_pass_from(self, time: Minute) -> Size {
   @passes.partition_point(pass => pass.at < time)
 }
 
-fn Timetable.report_time(self, pass: Size) -> Minute {
+// When a pass's report would come, from the worst to the best. One that would come only after the
+// fleet stops is too late to be heard, whenever it's due.
+pub type Timeliness = unheard | late | in_time
+
+pub fn Timetable.timeliness(self, pass: Size, due: Minute) -> Timeliness {
   flight = @passes[pass]
-  @contacts[flight.satellite].next(flight.at)
-}
-
-// Says whether the pass can report before the fleet stops.
-pub fn Timetable.can_report(self, pass: Size) -> Bool { @report_time(pass) < @end }
-
-// Says whether the pass can report by this due time, and before the fleet stops.
-pub fn Timetable.is_in_time(self, pass: Size, due: Minute) -> Bool {
-  @report_time(pass) <= due and @can_report(pass)
+  report_time = @contacts[flight.satellite].next(flight.at)
+  if report_time >= @end { :unheard } else if report_time > due { :late } else { :in_time }
 }
 
 pub data Fleet { satellites: Size, contact_period: Minute, contact_length: Minute }

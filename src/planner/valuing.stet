@@ -41,16 +41,17 @@ fn Planner.held_by_others(self, kind: Kind, pass: PassId, now: Minute) -> List<H
   holds
 }
 
-// A booking that would report too late for the cell's order gives way to a pass that's in time, and
-// one that can't report at all gives way to a pass that can.
+// A booking gives way to a pass whose report would be more timely for the cell's order.
+fn Planner.gives_way(self, holder: PassId, pass: PassId, due: Minute) -> Bool {
+  Int(@timetable.timeliness(holder, due)) < Int(@timetable.timeliness(pass, due))
+}
+
 fn Planner.keeps_away(self, hold: Hold, pass: PassId, cell: Cell, due: Minute) -> Bool {
-  hold.strip.has(cell)
-    and (@timetable.is_in_time(hold.pass, due) or not @timetable.is_in_time(pass, due))
-    and (@timetable.can_report(hold.pass) or not @timetable.can_report(pass))
+  hold.strip.has(cell) and not @gives_way(hold.pass, pass, due)
 }
 
 fn Planner.may_back_up(self, pass: PassId, order: Order) -> Bool {
-  order.gets_backups and @timetable.is_in_time(pass, order.due)
+  order.gets_backups and @timetable.timeliness(pass, order.due) is :in_time
 }
 
 // Returns what each cell within the pass's reach is worth to a booking of this kind: its
