@@ -36,7 +36,7 @@ fn Planner.reviewed(self, pass: PassId, now: Minute) -> Booking {
   if booking.stage is :free {
     if @best_strip(:ordinary, pass, now) is some(strip) {
       booking.assign(strip, now)
-    } else if @ledger.book.has_backups() and @best_strip(:backup, pass, now) is some(strip) {
+    } else if @best_strip(:backup, pass, now) is some(strip) {
       booking.assign(strip, now, :backup)
     }
   } else if booking.wanted() is some(strip) {

@@ -59,15 +59,9 @@ fn Planner.may_back_up(self, pass: PassId, order: Order) -> Bool {
 fn Planner.worth(self, kind: Kind, pass: PassId, now: Minute) -> Worth {
   claim @situation(now).is_listed_in(kind, pass, result)
 
-  band = @timetable.passes[pass].reach.band()
-
-  // The rest takes longer the larger the map, and a campaign may run on long after its work is
-  // done.
-  if @ledger.is_complete() { return Worth() }
-
   holds = @held_by_others(kind, pass, now)
   var worth = Worth()
-  cells = band.cells()
+  cells = @timetable.passes[pass].reach.band().cells()
   for at, cell in cells {
     invariant every seen: Cell {
       (worth.get(seen) else 0)
@@ -84,8 +78,21 @@ fn Planner.worth(self, kind: Kind, pass: PassId, now: Minute) -> Worth {
   worth
 }
 
+// Says that no cell anywhere can have this kind of value. This only saves time: valuing takes
+// longer the larger the map, and is done for each spare pass, even long after the work is finished.
+fn Planner.can_skip_valuing(self, kind: Kind) -> Bool {
+  @ledger.is_complete() or kind is :backup and not @ledger.book.has_backups()
+}
+
 // Returns none if no strip within the pass's reach is worth anything.
 fn Planner.best_strip(self, kind: Kind, pass: PassId, now: Minute) -> Strip? {
+  claim match result {
+    some(strip) => @situation(now).is_best(kind, pass, strip)
+    none => @situation(now).has_none_above(kind, pass, 0)
+  }
+
+  if @can_skip_valuing(kind) { return none }
+
   worth = @worth(kind, pass, now)
   proof strips_agree(@situation(now), kind, pass, worth)
   best_cut(worth, @timetable.passes[pass].reach)?.strip
