@@ -11,7 +11,7 @@ import ./messages { Downlink, PassId, Reply, Uplink }
 import ./minutes { Minute }
 import ./orders { Book, Order }
 import ./situation { Situation, strips_agree }
-import ./timetable { Pass, Timetable }
+import ./timetable { Timeliness, Timetable }
 
 pub type Planner {
   pub readonly timetable: Timetable,

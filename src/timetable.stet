@@ -47,13 +47,16 @@ pub fn Timetable.first_pass_from(self, time: Minute) -> Size {
   @passes.partition_point(pass => pass.at < time)
 }
 
-// When a pass's report would come, from the worst to the best. One that would come only after the
-// fleet stops is too late to be heard, whenever it's due.
+pub fn Timetable.report_time(self, pass: Size) -> Minute {
+  flight = @passes[pass]
+  @contacts[flight.satellite].next(flight.at)
+}
+
+// How a report would serve an order, from the worst to the best. One that would come after the
+// fleet stops is never heard, whenever the order is due.
 pub type Timeliness = unheard | late | in_time
 
-pub fn Timetable.timeliness(self, pass: Size, due: Minute) -> Timeliness {
-  flight = @passes[pass]
-  report_time = @contacts[flight.satellite].next(flight.at)
+pub fn Timetable.timeliness(self, report_time: Minute, due: Minute) -> Timeliness {
   if report_time >= @end { :unheard } else if report_time > due { :late } else { :in_time }
 }
 

@@ -42,16 +42,8 @@ fn Planner.held_by_others(self, kind: Kind, pass: PassId, now: Minute) -> List<H
 }
 
 // A booking gives way to a pass whose report would be more timely for the cell's order.
-fn Planner.gives_way(self, holder: PassId, pass: PassId, due: Minute) -> Bool {
-  Int(@timetable.timeliness(holder, due)) < Int(@timetable.timeliness(pass, due))
-}
-
-fn Planner.keeps_away(self, hold: Hold, pass: PassId, cell: Cell, due: Minute) -> Bool {
-  hold.strip.has(cell) and not @gives_way(hold.pass, pass, due)
-}
-
-fn Planner.may_back_up(self, pass: PassId, order: Order) -> Bool {
-  order.gets_backups and @timetable.timeliness(pass, order.due) is :in_time
+fn Planner.gives_way(self, hold: Hold, rival: Timeliness, due: Minute) -> Bool {
+  Int(@timetable.timeliness(@timetable.report_time(hold.pass), due)) < Int(rival)
 }
 
 // Returns what each cell within the pass's reach is worth to a booking of this kind: its
@@ -59,6 +51,7 @@ fn Planner.may_back_up(self, pass: PassId, order: Order) -> Bool {
 fn Planner.worth(self, kind: Kind, pass: PassId, now: Minute) -> Worth {
   claim @situation(now).is_listed_in(kind, pass, result)
 
+  report_time = @timetable.report_time(pass)
   holds = @held_by_others(kind, pass, now)
   var worth = Worth()
   cells = @timetable.passes[pass].reach.band().cells()
@@ -70,8 +63,12 @@ fn Planner.worth(self, kind: Kind, pass: PassId, now: Minute) -> Worth {
 
     order = @ledger.book.order_at(cell) else continue
     if @ledger.delivered.has(cell) { continue }
-    if kind is :backup and not @may_back_up(pass, order) { continue }
-    if holds.any(hold => @keeps_away(hold, pass, cell, order.due)) { continue }
+    timeliness = @timetable.timeliness(report_time, order.due)
+    if kind is :backup and not (order.gets_backups and timeliness is :in_time) { continue }
+    if holds.any(hold => hold.strip.has(cell) and not @gives_way(hold, timeliness, order.due)) {
+      continue
+    }
+
     worth[cell] = order.value
   }
 
