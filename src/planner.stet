@@ -3,14 +3,14 @@
 part planner/valuing, planner/reviewing, planner/sending, planner/filing, planner/terms
 
 import ./booking { Booking, Kind }
-import ./cutting { Worth, add_up, best_cut }
+import ./cutting { Worth, add_up, best_cut, strip_value }
 import ./grid { Cell, Picture, Strip }
 import ./ledger { Ledger, credits }
 import ./logbook { Logbook }
 import ./messages { Downlink, PassId, Reply, Uplink }
 import ./minutes { Minute }
 import ./orders { Book, Order }
-import ./situation { Situation, strips_agree }
+import ./situation { Situation }
 import ./timetable { Timeliness, Timetable }
 
 pub type Planner {

@@ -1,7 +1,7 @@
 // What the desk has to do with a pass, in the terms of NOTES.md. Only claims use this module. It
-// calls none of the planner's code, so that one slip can't change both.
+// calls none of the planner's code, so that one slip can't change both. What follows from these
+// rules is in `promises`.
 import ./booking { Booking, Kind }
-import ./cutting { Worth, row_value, strip_value }
 import ./grid { Cell, Strip }
 import ./ledger { Ledger }
 import ./messages { PassId }
@@ -39,7 +39,7 @@ spec fn Situation.is_in_time(self, pass: Int, cell: Cell) -> Bool {
 }
 
 // Says that the pass's report time is at or before the campaign's last minute.
-spec fn Situation.can_report(self, pass: Int) -> Bool {
+pub spec fn Situation.can_report(self, pass: Int) -> Bool {
   flight = @timetable.passes.get(pass) else return false
   contacts = @timetable.contacts.get(flight.satellite) else return false
   any minute in flight.at..@timetable.end { contacts.includes(minute) }
@@ -57,12 +57,12 @@ pub spec fn Situation.is_held_by_another(self, kind: Kind, pass: PassId, cell: C
   any other in 0..@bookings.size { @holds_against(kind, other, pass, cell) }
 }
 
-spec fn Situation.ordered_value(self, cell: Cell) -> Int {
+pub spec fn Situation.ordered_value(self, cell: Cell) -> Int {
   owner = @ledger.book.owners.get(cell) else return 0
   @ledger.book.orders.get(owner)?.value else 0
 }
 
-spec fn Situation.gets_backups(self, cell: Cell) -> Bool {
+pub spec fn Situation.gets_backups(self, cell: Cell) -> Bool {
   owner = @ledger.book.owners.get(cell) else return false
   @ledger.book.orders.get(owner) is some(order) and order.gets_backups
 }
@@ -77,7 +77,7 @@ pub spec fn Situation.cell_value(self, kind: Kind, pass: PassId, cell: Cell) -> 
   @ordered_value(cell)
 }
 
-spec fn Situation.value_along(
+pub spec fn Situation.value_along(
   self,
   kind: Kind,
   pass: PassId,
@@ -160,172 +160,4 @@ pub spec fn Situation.calls_for(self, pass: PassId, after: Booking) -> Bool {
     }
     :canceling(_) | :reported => after == before
   }
-}
-
-// Says that `worth` has the value of each cell in the pass's band.
-pub spec fn Situation.is_listed_in(self, kind: Kind, pass: PassId, worth: Worth) -> Bool {
-  @timetable.passes.get(pass) is some(flight) and every cell: Cell {
-    if flight.reach.band().has(cell) { (worth.get(cell) else 0) == @cell_value(kind, pass, cell) }
-  }
-}
-
-pub proof fn strips_agree(situation: Situation, kind: Kind, pass: PassId, worth: Worth) {
-  require situation.is_listed_in(kind, pass, worth)
-  claim every strip: Strip {
-    if situation.can_reach(pass, strip) {
-      strip_value(worth, strip) == situation.value(kind, pass, strip)
-    }
-  }
-}
-
-// Says that a picture by this pass could come down by the time that the cell is due, and before the
-// fleet stops. It's put as a customer would put it, and the rules above don't use it.
-spec fn Situation.could_meet_deadline(self, pass: Int, cell: Cell) -> Bool {
-  flight = @timetable.passes.get(pass) else return false
-  contacts = @timetable.contacts.get(flight.satellite) else return false
-  owner = @ledger.book.owners.get(cell) else return false
-  order = @ledger.book.orders.get(owner) else return false
-  any minute in flight.at..@timetable.end { contacts.includes(minute) and minute <= order.due }
-}
-
-// No order waits for a picture that's known to come too late. To a pass that could meet its
-// deadline, a cell has its full value until it's delivered, or booked for another pass that could.
-// A backup doesn't count as that booking.
-pub proof fn never_waits_in_vain(situation: Situation, pass: PassId, cell: Cell) {
-  require situation.could_meet_deadline(pass, cell)
-  claim situation.cell_value(:ordinary, pass, cell) == situation.ordered_value(cell)
-    or situation.ledger.delivered.has(cell)
-    or any other, booking in situation.bookings {
-      other != pass
-        and booking.kind is :ordinary
-        and booking.wanted() is some(booked)
-        and booked.has(cell)
-        and situation.could_meet_deadline(other, cell)
-    }
-}
-
-// No order waits for a picture that will never come, whenever it's due. To a pass whose picture
-// could come down, a cell has its full value until it's delivered, or booked for another such pass.
-pub proof fn never_waits_for_nothing(situation: Situation, pass: PassId, cell: Cell) {
-  require situation.can_report(pass)
-  claim situation.cell_value(:ordinary, pass, cell) == situation.ordered_value(cell)
-    or situation.ledger.delivered.has(cell)
-    or any other, booking in situation.bookings {
-      other != pass
-        and booking.kind is :ordinary
-        and booking.wanted() is some(booked)
-        and booked.has(cell)
-        and situation.can_report(other)
-    }
-}
-
-// No cell is forgotten, or passed over for a backup. A free pass is left idle or given a backup
-// only if each ordered cell that it could picture has been delivered, or has an ordinary booking
-// whose report isn't overdue. If the spare pass could have met the cell's deadline, or got its
-// picture down at all, so can that one.
-pub proof fn is_spare_only_when_done(
-  situation: Situation,
-  pass: PassId,
-  after: Booking,
-  strip: Strip,
-  cell: Cell,
-) {
-  require situation.calls_for(pass, after)
-  require after.stage is :free or situation.is_free(pass) and after.kind is :backup
-  require situation.can_reach(pass, strip) and strip.has(cell) and situation.ordered_value(cell) > 0
-  claim situation.ledger.delivered.has(cell) or any other, booking in situation.bookings {
-    booking.kind is :ordinary
-      and booking.wanted() is some(booked)
-      and booked.has(cell)
-      and situation.timetable.passes.get(other) is some(flight)
-      and situation.now < flight.at + max(situation.patience, 0)
-      and (situation.could_meet_deadline(other, cell)
-        or not situation.could_meet_deadline(pass, cell))
-      and (situation.can_report(other) or not situation.can_report(pass))
-  }
-
-  cell_is_at_most_strip(situation, :ordinary, pass, strip, cell)
-}
-
-// No second chance is wasted. A pass is left idle over an undelivered cell that gets backups, and
-// whose deadline it could meet, only if that cell has a backup that could meet it too.
-pub proof fn idles_only_when_backed_up(
-  situation: Situation,
-  pass: PassId,
-  after: Booking,
-  strip: Strip,
-  cell: Cell,
-) {
-  require situation.calls_for(pass, after) and after.stage is :free
-  require situation.can_reach(pass, strip) and strip.has(cell) and situation.ordered_value(cell) > 0
-  require situation.gets_backups(cell) and situation.could_meet_deadline(pass, cell)
-  claim situation.ledger.delivered.has(cell) or any other, booking in situation.bookings {
-    booking.kind is :backup
-      and booking.wanted() is some(booked)
-      and booked.has(cell)
-      and situation.could_meet_deadline(other, cell)
-  }
-
-  cell_is_at_most_strip(situation, :backup, pass, strip, cell)
-}
-
-// No effort is duplicated for nothing. Each new backup has an undelivered cell of an order that was
-// named, and could meet its deadline.
-pub proof fn backs_up_only_what_it_could_save(
-  situation: Situation,
-  pass: PassId,
-  after: Booking,
-  strip: Strip,
-) {
-  require situation.is_free(pass) and situation.calls_for(pass, after)
-  require after.kind is :backup and after.wanted() == strip
-  claim any cell: Cell {
-    strip.has(cell)
-      and situation.gets_backups(cell)
-      and not situation.ledger.delivered.has(cell)
-      and situation.could_meet_deadline(pass, cell)
-  }
-}
-
-// No backup lowers a cell's outstanding value, which would be the same if its pass were free.
-pub proof fn backups_lower_nothing(situation: Situation, backup: PassId, pass: PassId, cell: Cell) {
-  require situation.bookings.get(backup)?.kind == :backup
-  claim situation.cell_value(:ordinary, pass, cell)
-    == situation.without(backup).cell_value(:ordinary, pass, cell)
-}
-
-spec fn Situation.is_free(self, pass: PassId) -> Bool { @bookings.get(pass)?.stage == :free }
-
-spec fn Situation.without(self, pass: PassId) -> Situation {
-  bookings = range_list(0, @bookings.size).map(other => {
-    if other == pass { Booking() } else { @bookings[other] }
-  })
-
-  Situation { ..self, bookings }
-}
-
-proof fn cell_is_at_most_strip(
-  situation: Situation,
-  kind: Kind,
-  pass: PassId,
-  strip: Strip,
-  cell: Cell,
-) {
-  require strip.has(cell)
-  claim situation.cell_value(kind, pass, cell) <= situation.value(kind, pass, strip)
-
-  term_is_at_most_sum(strip.north, strip.south, cell.row, row => {
-    situation.value_along(kind, pass, row, strip.west, strip.east)
-  })
-
-  term_is_at_most_sum(strip.west, strip.east, cell.column, column => {
-    situation.cell_value(kind, pass, Cell { column, row: cell.row })
-  })
-}
-
-proof fn term_is_at_most_sum(from: Int, until: Int, at: Int, term: fn(Int) -> Int) {
-  require from <= at < until, every index in from..until { term(index) >= 0 }
-  claim term(at) <= range_list(from, until).sum(term)
-
-  sum_without(range_list(from, until), at - from, term)
 }

@@ -12,6 +12,24 @@ spec fn Planner.situation(self, now: Minute) -> Situation {
   }
 }
 
+// Says that `worth` has the value of each cell in the pass's band.
+spec fn is_listed_in(situation: Situation, kind: Kind, pass: PassId, worth: Worth) -> Bool {
+  situation.timetable.passes.get(pass) is some(flight) and every cell: Cell {
+    if flight.reach.band().has(cell) {
+      (worth.get(cell) else 0) == situation.cell_value(kind, pass, cell)
+    }
+  }
+}
+
+proof fn strips_agree(situation: Situation, kind: Kind, pass: PassId, worth: Worth) {
+  require is_listed_in(situation, kind, pass, worth)
+  claim every strip: Strip {
+    if situation.can_reach(pass, strip) {
+      strip_value(worth, strip) == situation.value(kind, pass, strip)
+    }
+  }
+}
+
 // Says that this is one of the satellite's passes over the next two contact periods.
 spec fn is_coming(schedule: Timetable, pass: Int, satellite: Size, now: Minute) -> Bool {
   0 <= pass < schedule.passes.size

@@ -49,7 +49,7 @@ fn Planner.gives_way(self, hold: Hold, rival: Timeliness, due: Minute) -> Bool {
 // Returns what each cell within the pass's reach is worth to a booking of this kind: its
 // outstanding value or its backup value. Only bookings of the same kind hold it.
 fn Planner.worth(self, kind: Kind, pass: PassId, now: Minute) -> Worth {
-  claim @situation(now).is_listed_in(kind, pass, result)
+  claim is_listed_in(@situation(now), kind, pass, result)
 
   report_time = @timetable.report_time(pass)
   holds = @held_by_others(kind, pass, now)
