@@ -49,6 +49,9 @@ pub data Invalid { line: Int, problem: Problem }
 
 data Line { number: Int, indent: Str, text: Str }
 
+// The lines before `map`, that line itself, and those after it.
+data Sections { orders: List<Line> = [], heading: Line? = none, rows: List<Line> = [] }
+
 fn parse_order(line: Str) -> Order {
   words = line.words().list()
   ["order", letter, value, due, _, ..] = words else fail Problem.bad_order
@@ -103,30 +106,35 @@ fn parse_map(lines: [Line], orders: [Order]) -> Map<Cell, Size> {
 
 // Leaves out blank lines and comments. In the map, a comment needs a space and some text after its
 // `#`, so that no row is taken for one.
-fn meaningful_lines(text: Str) -> List<Line> {
-  var lines = List<Line>(), is_in_map = false
-  for index, line in text.lines() {
-    trimmed = line.trim()
+fn split_at_map(text: Str) -> Sections {
+  var sections = Sections {}
+  for index, raw in text.lines() {
+    trimmed = raw.trim()
+    is_in_map = sections.heading is not none
     if trimmed.is_empty() or trimmed.starts_with(if is_in_map { "# " } else { "#" }) { continue }
-    if trimmed == "map" { is_in_map = true }
-    indent = line.trim_suffix(line.trim_start())
-    lines.push(Line { number: index + 1, indent, text: trimmed })
+    line = Line { number: index + 1, indent: raw.trim_suffix(raw.trim_start()), text: trimmed }
+    if is_in_map {
+      sections.rows.push(line)
+    } else if trimmed == "map" {
+      sections.heading = line
+    } else {
+      sections.orders.push(line)
+    }
   }
 
-  lines
+  sections
 }
 
 pub fn parse(text: Str) -> Book {
-  lines = meaningful_lines(text)
-  heading = lines.find_where(line => line.text == "map") else lines.size
-  orders = parse_orders(lines[..heading])
-  if heading + 1 >= lines.size {
-    fail Invalid { line: lines.last()?.number else 1, problem: :no_map }
+  Sections { orders: order_lines, heading, rows } = split_at_map(text)
+  orders = parse_orders(order_lines)
+  if rows.is_empty() {
+    last_line = heading?.number else order_lines.last()?.number else 1
+    fail Invalid { line: last_line, problem: :no_map }
   }
 
-  rows = lines[heading + 1..]
   owners = parse_map(rows, orders)
-  for index, line in lines[..heading] {
+  for index, line in order_lines {
     if not owners.any((_, owner) => owner == index) {
       fail Invalid { line: line.number, problem: :not_on_map }
     }

@@ -19,6 +19,7 @@ test "orders and their cells are read from a drawing" {
 
 test "each mistake is reported with its line" {
   expect parse("") fails Invalid { line: 1, problem: :no_map }
+  expect parse("\norder a 1 1 A\n# map") fails Invalid { line: 2, problem: :no_map }
   expect parse("order a 1 1 A\nmap\n") fails Invalid { line: 2, problem: :no_map }
   expect parse("\norder a 1 1\nmap\na") fails Invalid { line: 2, problem: :bad_order }
   expect parse("order {each("A", "aa", ".")} 1 1 A") fails Invalid { problem: :bad_letter, .. }
