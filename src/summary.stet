@@ -12,7 +12,7 @@ fn count_table(rows: [(Int, Str)]) -> Text {
   unicode.format_table(rows.map(((count, meaning)) => ["  {count}", "{meaning}"]), [:right])
 }
 
-fn deliveries(desk: Planner) -> Text {
+fn bill(desk: Planner) -> Text {
   var rows: List<List<Text>> = [["  confirmed", "flown", "pass", "order", "cells", "worth"]]
   var total_cells = 0, total_worth = 0
   for delivery in billing.deliveries(desk) {
@@ -98,7 +98,7 @@ fn network(links: [Link]) -> Text {
 pub fn write(desk: Planner, links: [Link], with_deliveries: Bool = false) -> Text {
   work = effort.tally(desk)
   var sections: List<Text> = [duplicated_effort(desk, work), passes(desk)]
-  if with_deliveries { sections.insert(0, deliveries(desk)) }
+  if with_deliveries { sections.insert(0, bill(desk)) }
   if desk.ledger.book.has_backups() { sections.push(backups(work.backups)) }
   sections.push(network(links))
   sections.join("\n")

@@ -17,7 +17,7 @@ fn one_cell_confirmed(time: Int) -> Planner {
 
 test "a delivery is late from the minute after it's due, and is worth the same" {
   (time, confirmed, mark) = each((119, "1h59", ""), (120, "2h00", ""), (121, "2h01", "  late"))
-  expect deliveries(one_cell_confirmed(time)) == """
+  expect bill(one_cell_confirmed(time)) == """
     == Deliveries: 1 cells, worth 1234567 ==
       confirmed  flown  pass  order  cells    worth
            {confirmed}   1h05     0      p      1  1234567{mark}
@@ -194,7 +194,7 @@ test "the bill of a rough campaign is what the auditor saw, with each delivered 
     (world, seen) = audit(book, small_campaign(50, rough_faults, seed, 40))
     worth = seen.confirmed.keys().sum(cell => Int(book.orders[book.owners[cell]].value))
     lines = bill_seen_by(seen, book, world.desk.timetable)
-    expect words_of(deliveries(world.desk)) == words_of("""
+    expect words_of(bill(world.desk)) == words_of("""
       == Deliveries: {seen.confirmed.size} cells, worth {worth} ==
       confirmed flown pass order cells worth
       {lines.join("\n")}
