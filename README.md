@@ -45,7 +45,7 @@ satellites that are always in contact takes about 15 seconds. Only the traffic c
 A rehearsal gives each past contact one fate for all of its satellite's passes, by the odds and by
 what went unanswered in it. If the desk knows that a contact got through, it didn't fail. Take an
 order that depends on one satellite's daily contact: over 2000 seeds, the runs that say 5/20 or less
-say 4% on average, and 5% of them are on time. These limits are left:
+say 4% on average, and 4% of them are on time. These limits are left:
 - **Twenty rehearsals are a small sample.** An 85% chance reads 15/20 to 19/20 about nine times in
   ten, and now and then 12/20. Raise `--rehearsals` for a closer figure.
 - **A reply doesn't say which contact carried it.** If several could have, it vouches for none of

@@ -10,6 +10,9 @@ done > out
 
 awk '
   /^== [0-9]+h00:/ { time = $2 }
+
+  # Each run starts afresh, since one that is done before 24h00 has no bulletin then.
+  /^== 0h00:/ { is_gloomy = 0 }
   /^  a  A / && time == "24h00:" { forecast = $NF + 0; is_gloomy = /on time in/ && forecast <= 5 }
   /^  a  A / && time == "48h00:" && is_gloomy {
     runs++
