@@ -1,65 +1,152 @@
 # Passing On Cloudy Ground
 
-A tasking desk has promised clear pictures of some farming regions. It divides them into strips for
-a fleet of simulated satellites, subtracts the clear cells that they report, and recuts what's left
-for later passes. It can reach each satellite for only a few minutes every few hours, over a link
-that loses, delays and repeats messages.
+This program simulates a tasking desk that has promised clear pictures of some farming regions, and
+the satellites that take them. Clouds spoil many of the pictures, and the desk can only rarely reach
+a satellite, over a link that loses, delays and repeats messages. You give it the orders, and it
+shows what gets delivered, which orders are likely to be late, and how much effort is duplicated.
 
-    stet build                            # writes tmp/main
-    tmp/main                              # three days over the built-in valley
+The ground is a grid of **cells**, and an **order** asks for some of them by a due time.
+- A **pass** is one flight of a satellite over the map. Each satellite makes one every two to three
+  hours, and can reach only a band of the map's columns in it.
+- A **strip** is the rectangle of cells that a pass pictures. A pass takes one strip at most, which
+  is as wide as its satellite's camera. A strip that the desk has given to a pass is a **booking**.
+- A **contact** is the few minutes, every few hours, in which a satellite can hear the desk's
+  commands and send its reports.
+
+The desk books each pass for the most valuable strip in its reach. A cell is **delivered** once the
+desk has a report of a clear picture of it. Cells that were cloudy, or whose report is too long in
+coming, are cut into new strips for later passes. The whole run is called a **campaign**.
+
+## An example
+The file `orders/farms.txt` has two orders. Each wheat cell is worth 3 and is due in 16 hours, and
+each barley cell is worth 5 and is due in 8. The map shows where they are.
+
+    # order LETTER VALUE DUE NAME
+    order w 3 16 Wheat
+    order b 5 8 Barley
+    map
+    wwww...bb
+    wwwww.bbb
+    .www..bb.
+
+Build the program, and run a campaign of 16 hours, with a bulletin every 8 and a bill at the end:
+
+    stet build
+    tmp/main orders/farms.txt --seed 2 --hours 16 --every 8 --deliveries
+
+The same orders and options always print the same run, which here is:
+
+    a-z waiting   ~ was cloudy   + booked   ? flown but unconfirmed   # delivered   . not ordered
+
+    == 0h00: 0 of 19 cells delivered ==
+      wwww...bb
+      wwwww.bbb
+      .www..bb.
+
+         order   value  delivered    due  standing
+      w  Wheat       3       0/12  16h00  ENDANGERED (on time in 11/20)
+      b  Barley      5        0/7   8h00  ENDANGERED (on time in 5/20)
+
+    == 8h00: 13 of 19 cells delivered ==
+      ?##+...#?
+      ###+#.##?
+      .##+..##.
+
+         order   value  delivered    due  standing
+      w  Wheat       3       8/12  16h00  ENDANGERED (on time in 10/20)
+      b  Barley      5        5/7   8h00  ENDANGERED (on time in 0/20)
+
+    == 16h00: 19 of 19 cells delivered ==
+      ####...##
+      #####.###
+      .###..##.
+
+         order   value  delivered    due  standing
+      w  Wheat       3      12/12  16h00  done at 14h17
+      b  Barley      5        7/7   8h00  done late, at 9h09
+
+    == Deliveries: 19 cells, worth 71 ==
+      confirmed  flown  pass  order  cells  worth
+           5h09   4h33     8      w      1      3
+           5h09   4h33     8      b      2     10
+           5h10   2h00     4      w      7     21
+           7h17   5h27    10      b      3     15
+           9h09   7h06    13      b      2     10  late
+           9h15   5h38    11      w      3      9
+           9h49   5h58    12      w      0      0
+          13h10   9h39    18      w      0      0
+          14h17  10h32    20      w      1      3
+
+    == Duplicated effort: 21 of 40 clear looks at ordered cells ==
+      -442...2-
+      --322.32-
+      .23-..32.
+      Clear looks at each cell: - is one, and * is ten or more.
+
+      19  first clear look
+      15  under cloud
+       7  duplicate: known to be delivered, but inside the best strip
+       2  duplicate: already pictured, but the report hadn't come
+      12  duplicate: overlapped a strip that was still to be flown
+
+    == Passes: 32 ==
+      10  took a picture that was wanted
+       0  took one in spite of a cancellation
+      19  took none
+       3  haven't reported
+      Passes given new work after an acknowledged cancellation: 0
+
+    == Network ==
+                sent  lost  late  echoed
+      commands    71    17     0       3
+      replies     88    27    21       3
+
+Each **bulletin** has a map, whose marks the first line explains, and the standing of each order. To
+forecast an order, the desk **rehearses** the rest of the campaign 20 times, from what it has heard,
+with made-up clouds and faults. An order is endangered if at least a quarter of the rehearsals miss
+it. The fleet and the rehearsals both stop at `--hours`, so an order that's due later than that
+reads `done by 24h00 in 17/20`, with the campaign's end in place of `on time`.
+
+After the last bulletin comes the closing account. It has the bill, if you asked for it, and a map
+of the cells that were pictured more than once, with the causes. It then counts the passes and the
+messages.
+
+## Writing orders
+Each order has a line with a letter from a to z, a value for each of its cells, a due time in hours,
+and a name. Then comes the line `map`, and a row of text for each row of cells. A cell is its
+order's letter, or a dot if nobody has ordered it. Each row has to be as long as the first, and to
+begin with the same spaces and tabs.
+
+Before `map`, lines that begin with `#` are comments. After it, a comment begins with `#`, a space
+and some text, and any other line that begins with `#` is refused. The program exits with 1 for a
+mistake in the orders, and with 2 for a bad option or a file that it can't read.
+
+## Other things to try
+With no file, the program runs a larger built-in example, the valley of `orders/valley.txt`.
+
+    tmp/main                              # three days over the valley
     tmp/main --clouds 70 --loss 50        # worse weather, and a worse link
     tmp/main --late 80 --patience 0       # an impatient desk duplicates more work
     tmp/main --backups abe                # idle passes give three orders a second chance
-    tmp/main --deliveries                 # list each order's pictures, and what to bill
     tmp/main --log | grep 'pass 42:'      # one pass's messages, with a cancellation
-    tmp/main orders/valley.txt --seed 2   # orders from a file
-    tmp/main --help
+    tmp/main --help                       # every option, with its range and its default
 
-Every twelve hours it prints a coverage map and the state of each order. Here's part of one:
+### The bill
+With `--deliveries`, as in the example, the closing account begins with the bill. Each reported
+picture has a line for each order with a clear cell in it, in the order that the desk first heard
+the reports. `confirmed` is when it heard, `flown` is the time of the pass, and `pass` is its number
+in the log. `worth` is `cells` times the order's value. A line that's confirmed after its order's
+due time is marked `late`, and is worth the same.
 
-    == 12h00: 134 of 290 cells delivered ==
-      ....?++#+##.............++#####.............++..
-      ..#??++######.........##++#~##+++.........#####.
-      .##??++######?.......###++#####+++~......######.
+**A cell is billed once,** with the first clear picture of it that the desk hears of. So `cells`
+leaves out those that an earlier line has, and is 0 for a picture that adds nothing. The total is
+the number of cells that the closing bulletin calls delivered.
 
-         order                value  delivered    due  standing
-      a  Alder wheatlands         3      32/91  48h00  ENDANGERED (on time in 9/20)
-      d  Delta rice               2      18/59  72h00  on track (on time in 17/20)
-
-`#` is delivered, `+` booked, `?` flown but unconfirmed, `~` cloudy when last seen, and a letter is
-waiting. To find the endangered orders, the desk rehearses the rest of the campaign 20 times, from
-what it has heard, with made-up clouds and faults. Rehearsals stop at `--hours`, so an order that's
-due later than that reads `done by 24h00 in 17/20`, with the campaign's end in place of `on time`.
-The run ends with a map of the duplicated effort and its causes. The same options always print the
-same run.
-
-Rehearsals take most of the time. The valley takes under a second, and 200 by 200 cells with 20
-satellites about 40 seconds, so lower `--rehearsals` for a large map. Do that too, or raise
-`--every`, if orders stay open for weeks: a month on a dead network takes a minute or two.
-
-Once every cell is delivered, each further day costs about the same, whatever the map. A year of 100
-satellites that are always in contact takes about 15 seconds. Only the traffic can still grow, if a
-`--max-delay` of months keeps reports waiting for their receipts.
-
-## How far to trust a forecast
-A rehearsal gives each past contact one fate for all of its satellite's passes, by the odds and by
-what went unanswered in it. If the desk knows that a contact got through, it didn't fail. Take an
-order that depends on one satellite's daily contact: over 2000 seeds, the runs that say 5/20 or less
-say 4% on average, and 4% of them are on time. These limits are left:
-- **Twenty rehearsals are a small sample.** An 85% chance reads 15/20 to 19/20 about nine times in
-  ten, and now and then 12/20. Raise `--rehearsals` for a closer figure.
-- **A reply doesn't say which contact carried it.** If several could have, it vouches for none of
-  them, so a rehearsal may have them all fail. An answer that comes during a contact makes it
-  likelier that the contact worked, but only by rough odds.
-- **Some clues aren't used:** just when a late reply came, how long an answered message went
-  unanswered, and the silence after a stray copy of a command. They matter most with a high
-  `--loss`, where a forecast can be too gloomy or too hopeful.
-
-## Backups
-`--backups LETTERS` names the orders that get a second chance. A pass with nothing outstanding in
-reach then pictures their cells again, in case the pass that's booked for them meets cloud. It does
-so only if it can report in time. A backup becomes an ordinary booking if its strip is needed after
-all, and is canceled if there's time to send other outstanding work.
+### Backups
+`--backups LETTERS` names the orders that get a second chance. A pass with nothing else to do then
+pictures their cells again, in case the pass that's booked for them meets cloud. It does so only if
+it can report in time. A backup becomes an ordinary booking if its strip is needed after all, and is
+canceled if there's time to send other work that no pass is booked for.
 
 The maps show `&` for a backup that's still to be flown, and the log adds `(backup)` to its capture.
 The closing account counts the backups' pictures, the cells that they delivered and their
@@ -76,54 +163,49 @@ Here's what they gain and cost on the valley, over seeds 1 to 1000:
 An order that isn't named can lose a little, since a pass with a backup gets other work only once
 its cancellation is acknowledged. The valley also takes up to about twice as long to run.
 
-## Deliveries
-With `--deliveries`, the closing account begins with the bill:
+## Limits
+Some campaigns are slow, and rehearsals take most of the time. These times are from one machine, so
+go by their ratios.
+- **Large maps are slow.** The valley takes under a second, and 200 by 200 cells with 20 satellites
+  take about 40 seconds, so lower `--rehearsals` for a large map.
+- **Tall maps and long contacts are slow.** One order of 10 columns by 1000 rows takes 29 s, and
+  1000 by 10 takes 0.5 s. `--contact-minutes 60` takes the valley from 0.2 s to 1.7 s.
+- **Orders that stay open for weeks are slow.** A month on a dead network takes a minute or two, so
+  lower `--rehearsals` or raise `--every`.
+- **Idle days aren't free.** Once every cell is delivered, each further day costs about the same,
+  whatever the map, and a year of 100 satellites that are always in contact takes about 15 seconds.
+  Later days cost more only if a `--max-delay` of months keeps reports waiting for their receipts.
 
-    == Deliveries: 15 cells, worth 59 ==
-      confirmed  flown  pass  order  cells  worth
-           4h00   2h10     2      b      1      5
-           8h00   5h08     6      w      8     24
-           8h00   5h08     6      b      2     10  late
-           9h13   7h09     8      b      4     20  late
+The options and the simulation have these limits:
+- **The last of a repeated option wins,** with no warning. So `--backups a --backups b` means just
+  `b`, and you need `--backups ab` for both.
+- **A repeated command waits for a contact,** even past `--max-delay`, since a satellite hears
+  nothing between its contacts.
+- **Only the weather and the link go wrong.** The desk and the satellites don't crash or lie, and
+  their clocks agree.
 
-Each reported picture has a line for each order with a clear cell in it, in the order that the desk
-first heard the reports. `confirmed` is when it heard, `flown` is the time of the pass, and `pass`
-is its number in the log. `worth` is `cells` times the order's value. A line that's confirmed after
-its order's due time is marked `late`, and is worth the same.
-
-**A cell is billed once,** with the first clear picture of it that the desk hears of. So `cells`
-leaves out those that an earlier line has, and is 0 for a picture that adds nothing. The total is
-the number of cells that the closing bulletin calls delivered.
-
-## Orders
-Each order has a letter, a value for each of its cells, a due time in hours, and a name. Before
-`map`, lines that begin with `#` are comments. After it, a comment begins with `#`, a space and some
-text, and any other line that begins with `#` is refused. Each row has to begin with the same spaces
-and tabs as the first. The program exits with 1 for a mistake here, and with 2 for a bad option or a
-file that it can't read.
-
-    order a 3 48 Alder wheatlands
-    order b 5 36 Bramley orchards
-    map
-    .aaa...bb
-    aaaa..bbb
-
-## The code
-- The nodes: `planner` is the desk, with a `booking` for each pass, a `ledger`, and `cutting` to
-  choose strips. A `satellite` has a `slot` for each pass. They share only `messages` and the
-  `timetable`.
-- The world: `simulation` joins them by a `link` each, under a `sky`.
-- The output: `bulletin`, `forecast`, `effort`, `billing`, `summary` and `journal`. For a rehearsal,
-  `fates` makes up how the past contacts went, with the help of the desk's `logbook`, and `silence`
-  what has become of the messages that haven't been answered.
-- Only for checking: `situation` states the planning rules for the claims, `handshake` is the worst
-  network for one pass, and `auditor.tests` watches whole campaigns.
+A forecast is an estimate. Take an order that depends on one satellite's daily contact: over 2000
+seeds, 166 runs say 5/20 or less. They say 3.9% on average, and 4.2% of them are on time. But:
+- **Twenty rehearsals are a small sample.** An 85% chance reads 15/20 to 19/20 about nine times in
+  ten, and now and then 12/20. Raise `--rehearsals` for a closer figure.
+- **A reply doesn't say which contact carried it.** If several could have, it vouches for none of
+  them, so a rehearsal may have them all fail. An answer that comes during a contact makes it
+  likelier that the contact worked, but only by rough odds.
+- **Some clues aren't used:** just when a late reply came, how long an answered message went
+  unanswered, and the silence after a stray copy of a command. They matter most with a high
+  `--loss`, where a forecast can be too gloomy or too hopeful.
 
 ## What's proved
-The numbers are those of the rules in NOTES.md, which also defines outstanding value, backup value
-and when a booking holds a cell. A *free* pass is one with no booking.
+The compiler proves the statements below for every input, when you run `stet prove`. In short, a
+cell is delivered only by a report of a clear picture, and counts once. Each pass is given the most
+valuable strip in its reach, and gets no other until its cancellation is acknowledged.
 
-The desk's plans:
+The numbers are those of the rules in NOTES.md, which has the exact definitions. Roughly, a cell's
+*outstanding value* is its order's value, unless it's delivered or another booking holds it. Its
+*backup value* is what it's worth to a backup. A *free* pass has no booking, and it's *spare* if
+nothing in its reach has outstanding value.
+
+These are proved of the desk's plans:
 - **Planning (3).** In each minute of contact, the desk reviews just that satellite's passes over
   the next two contact periods, earliest first. A free pass gets a strip with the greatest
   outstanding value in its reach, and is spare only if no strip has any. Which of two equal strips
@@ -143,7 +225,7 @@ The desk's plans:
   no other strip until the desk hears that very cancellation acknowledged, and none after its
   report.
 
-The messages:
+These are proved of the messages:
 - **Sending.** Each review sends the pass its strip or its cancellation, unless that's been
   acknowledged. The desk sends no command that isn't booked, and a receipt only for a pass that has
   reported.
@@ -159,7 +241,7 @@ The messages:
   accepted is on board, or has been pictured. This is proved of one pass, in `handshake`, which
   joins the real `booking` and `slot` by a network of its own.
 
-The desk's records:
+These are proved of the desk's records:
 - **Delivery (1, 2).** Nothing is delivered at the start. A pass's first report delivers the ordered
   cells that it calls clear, and nothing else delivers any. No delivery is taken back or has its
   time changed. An order isn't recorded as finished until each of its cells is delivered.
@@ -177,8 +259,8 @@ All of those proofs stop at the same places. These are only tested:
   includes every column of the bill, and its totals.
 - **The simulation:** that it flies each pass on time, calls on the desk in each minute of contact,
   and carries messages as `handshake` assumes, without making any up.
-- **Three short definitions** that the claims share with the code: whether a strip has a cell,
-  whether a pass has been flown, and which strip the desk is counting on.
+- **A few short definitions** that the claims share with the code, such as whether a strip has a
+  cell, whether a pass has been flown, and which strip the desk is counting on.
 
 ## What's only tested
 An independent auditor watches whole campaigns, with generated weather, faults and fleets. For each
@@ -203,9 +285,26 @@ compares the processor time of idle days, early and late in a year and on severa
 Example tests cover each option's setting and unit, the odds and delays of the faults, the orbits
 and the clouds, finishing the orders on a rough network, the forecast, reading orders, the wording
 of the bulletins, the log and the closing account, and that `--deliveries` changes nothing else
-that's printed.
+that's printed. Another runs this page's example, and compares all that it prints.
 
 ## What's checked at run time
 A timetable's passes have to be in order of time, which the proof of planning relies on. That,
 indexes and overflow are checked at run time where the compiler hasn't ruled out a mistake. The
 proofs are about calls that return, so they don't rule out a panic.
+
+## The code
+The code is in `src/`, and `stet test --scripts` runs all of the tests.
+- **The desk** is `planner`, whose parts value cells, review bookings, send commands and file
+  reports. It keeps a `booking` for each pass and a `ledger` of deliveries, and `cutting` chooses
+  its strips.
+- **A `satellite`** has a `slot` for each pass. It shares only `messages` and the `timetable` with
+  the desk.
+- **The world** is `simulation`, which joins the desk to each satellite by a `link`, under a `sky`.
+- **The output** comes from `bulletin`, `forecast`, `effort`, `billing`, `summary` and `journal`.
+- **A rehearsal's past** is made up in `past`, which says how `silence`, `fates` and `logbook` fit
+  together.
+- **Some modules are only for checking.** `situation` states the planning rules for the claims, and
+  `promises` proves what follows from them. `handshake` is the worst network for one pass, and
+  `auditor.tests` watches whole campaigns. Keep these apart from the code that they check.
+- **A module's tests** are beside it, and share `fixtures.tests`. Those in `end_to_end/` run the
+  whole tool, with a file for each behavior. The scripts in `test/` run the built program.
