@@ -197,8 +197,9 @@ seeds, 166 runs say 5/20 or less. They say 3.9% on average, and 4.2% of them are
 
 ## What's proved
 The compiler proves the statements below for every input, when you run `stet prove`. In short, a
-cell is delivered only by a report of a clear picture, and counts once. Each pass is given the most
-valuable strip in its reach, and gets no other until its cancellation is acknowledged.
+cell is delivered only by a report of a clear picture, and counts once. A new booking is for the most
+valuable strip in its pass's reach, and a pass gets no other work until its cancellation is
+acknowledged.
 
 The numbers are those of the rules in NOTES.md, which has the exact definitions. Roughly, a cell's
 *outstanding value* is its order's value, unless it's delivered or another booking holds it. Its
@@ -213,10 +214,9 @@ These are proved of the desk's plans:
 - **No cell is forgotten (6).** The desk calls a pass spare only if each ordered cell in its reach
   is delivered or has an ordinary booking. A booking no longer counts `--patience` hours after its
   pass. That the orders get finished depends on the weather and the network, and is only tested.
-- **No waiting for a late picture (7).** If a pass can report in time for an order, a booking
-  that can't doesn't lower what that order's cells are worth to it. The same goes for reporting
-  before the fleet stops, even if the order is overdue. The pass may still be sent to a dearer
-  strip.
+- **No waiting for a late picture (7).** If a pass can report in time for an order, a booking that
+  can't doesn't lower what that order's cells are worth to it. The same goes for reporting before
+  the fleet stops, even if the order is overdue. The pass may still be sent to a dearer strip.
 - **Backups (8).** Only a spare pass is given a backup. It gets a strip with the greatest backup
   value in its reach, and stays idle only if no strip has any. So each new backup has an undelivered
   cell of a named order that it's in time for. No backup lowers a cell's outstanding value. A backup
@@ -247,10 +247,10 @@ These are proved of the desk's records:
   time changed. An order isn't recorded as finished until each of its cells is delivered.
 - **Filing.** That first report's picture is filed with when it came, whether it was a backup or
   being canceled, and how many cells it delivered.
-- **Billing (2).** In the list that the bill is printed from, each order has each of its
-  delivered cells just once, and no other cell. A cell is listed with a reported picture that shows
-  it clear, and the time of that picture's first report. That it's the first such picture, the order
-  of the lines, and the lines with no cells are only tested.
+- **Billing (2).** In the list that the bill is printed from, each order has each of its delivered
+  cells just once, and no other cell. A cell is listed with a reported picture that shows it clear,
+  and the time of that picture's first report. That it's the first such picture, the order of the
+  lines, and the lines with no cells are only tested.
 
 All of those proofs stop at the same places. These are only tested:
 - **What goes in:** reading the orders and the options, including the letters of `--backups`, and

@@ -1,5 +1,4 @@
-// The closing account of a campaign: the deliveries, the duplicated effort, the passes and the
-// traffic.
+// The closing account of a campaign: the bill, the duplicated effort, the passes and the traffic.
 import unicode
 import ./bulletin { draw }
 import ./effort { Backups, Effort, Look }

@@ -51,7 +51,8 @@ test "a day with no report doesn't endanger an order that depends on a daily con
 test "orders are forecast during long contacts, on a network with every fault" {
   book = "order a 2 7 Apples\norder b 1 9 Barley\nmap\n" + "aaaa..bbbb\n".repeat(4)
   options = "--hours 9 --satellites 3 --clouds 20 --contact-every 1 --contact-minutes 30"
-    + " --loss 60 --outages 30 --late 50 --echoes 10 --max-delay 3 --every 2 --rehearsals 40 --seed 5"
+    + " --loss 60 --outages 30 --late 50 --echoes 10 --max-delay 3"
+    + " --every 2 --rehearsals 40 --seed 5"
   output = printout(book, options)
   expect section(output, "4h00").ends_with("""
       a  Apples      2      14/16  7h00  ENDANGERED (on time in 22/40)
