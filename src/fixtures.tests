@@ -12,7 +12,7 @@ import ./timetable { Contacts, Fleet, Pass, Timetable }
 // As the options have them by default.
 pub const usual_faults = Faults { loss: 20, outages: 10, late: 25, echoes: 5, max_delay: 10 * hour }
 pub const rough_faults = Faults { loss: 30, outages: 20, late: 40, echoes: 30, max_delay: 8 * hour }
-pub const calm = Climate { clouds: 0, faults: Faults {} }
+pub const calm_climate = Climate { clouds: 0, faults: Faults {} }
 
 pub const small_fleet = Fleet { satellites: 3, contact_period: 3 * hour, contact_length: 4 }
 

@@ -1,4 +1,4 @@
-import ./fixtures { calm, one_chance, start_world, usual_faults }
+import ./fixtures { calm_climate, one_chance, start_world, usual_faults }
 import ./link { Faults }
 import ./minutes { hour }
 
@@ -18,7 +18,7 @@ test "an impossible order is always missed, and an easy one only under solid clo
 
 test "a rehearsal counts a report in the minute that it's due, but none after the campaign" {
   (reports_at, end, on_time) = each((60, 99, 3), (61, 99, 0), (50, 51, 3), (50, 50, 0))
-  expect make(one_chance(reports_at, end), 0, calm, 3, 1)
+  expect make(one_chance(reports_at, end), 0, calm_climate, 3, 1)
     == Forecast { rehearsals: 3, on_time: [on_time] }
 }
 

@@ -1,6 +1,6 @@
 // A made-up past has to fit what the desk knows, and be as likely as it is in real runs.
 import ./fixtures {
-  AnyFaults, FewMinutes, FewSatellites, calm, mixed_deadlines, one_chance, start_world,
+  AnyFaults, FewMinutes, FewSatellites, calm_climate, mixed_deadlines, one_chance, start_world,
   usual_faults,
 }
 import ./forecast
@@ -8,10 +8,10 @@ import ./minutes { hour }
 
 test "with no cloud and no faults, a rehearsal from any time matches the real run" {
   now = each(0..12) * hour
-  var world = start_world(calm, each(0..4))
+  var world = start_world(calm_climate, each(0..4))
   while world.now < now { _ = world.step() }
   var rng = chance.source(9, [])
-  var rehearsal = Simulation.with_made_up_past(world.desk, now, calm, edit rng)
+  var rehearsal = Simulation.with_made_up_past(world.desk, now, calm_climate, edit rng)
   while world.now < 24 * hour {
     _ = world.step()
     _ = rehearsal.step()
@@ -51,13 +51,15 @@ test "where nothing is left to chance, a rehearsal from any minute matches the r
 test "a strip whose acknowledgment is still on its way isn't taken to be lost" {
   var desk = one_chance(60, 99)
   _ = desk.contact(0, 0)
-  expect forecast.make(desk, 1, calm, 3, 1) == forecast.Forecast { rehearsals: 3, on_time: [3] }
+  expect forecast.make(desk, 1, calm_climate, 3, 1)
+    == forecast.Forecast { rehearsals: 3, on_time: [3] }
 }
 
 test "a silence that the odds can't explain is put down to a dead link" {
   var desk = one_chance(60, 99)
   _ = desk.contact(0, 0)
-  expect forecast.make(desk, 2, calm, 3, 1) == forecast.Forecast { rehearsals: 3, on_time: [0] }
+  expect forecast.make(desk, 2, calm_climate, 3, 1)
+    == forecast.Forecast { rehearsals: 3, on_time: [0] }
 }
 
 // Four of the five strips are acknowledged. The fifth is on board 95 times in 100, and the next

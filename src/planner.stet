@@ -9,7 +9,7 @@ import ./ledger { Ledger, credits }
 import ./logbook { Logbook }
 import ./messages { Downlink, PassId, Reply, Uplink }
 import ./minutes { Minute }
-import ./orders { Book, Order }
+import ./orders { Book }
 import ./situation { Situation }
 import ./timetable { Timeliness, Timetable }
 

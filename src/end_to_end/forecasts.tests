@@ -33,10 +33,10 @@ test "an order that's due after the campaign is forecast to be done by its end" 
 // These three pin a seed's forecasts, so they notice a rehearsal that draws its luck differently.
 test "the valley's forecasts change as its reports come in" {
   result = run_tool("")
-  expect lines_with(result.stdout, "Bramley")
-      .lines()[..3]
-      .map(line => "{line.cut_last('(').1 else line}")
-    == [6, 11, 15].map(count => "on time in {count}/20)")
+  for (time, count) in [("0h00", 6), ("12h00", 11), ("24h00", 15)] {
+    expect lines_with(section(result.stdout, time), "Bramley").ends_with("on time in {count}/20)")
+  }
+
   expect result == CommandResult { stdout: recorded("valley.txt") }
 }
 
